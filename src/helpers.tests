@@ -1,0 +1,11 @@
+// Helpers that several modules' tests share.
+
+// Whether two numbers are the same but for rounding.
+pub fn is_close(actual: F64, expected: F64) -> Bool {
+  (actual - expected).abs() <= 1e-9 * expected.abs() + 1e-12
+}
+
+// A generated position in a range.
+pub type Notch = Int where 0 <= it <= 20
+
+pub fn between(low: F64, high: F64, notch: Notch) -> F64 { low + (high - low) * F64(notch) / 20.0 }
