@@ -1,4 +1,9 @@
 // Helpers that several modules' tests share.
+import ./job { Job, parse_job }
+
+pub const sample_text: Str = embed "../examples/library.json"
+
+pub fn sample_job() -> Job { parse_job(sample_text) }
 
 // Whether two numbers are the same but for rounding.
 pub fn is_close(actual: F64, expected: F64) -> Bool {

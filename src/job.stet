@@ -1,0 +1,116 @@
+// The job file, which gives the stock, its tolerances and the limits that a design has to meet.
+import format
+import json { Json }
+import scan
+
+// A whole number of micrometres, so that questions of fit have exact answers.
+pub type Mm = Decimal(3)
+
+// These ranges are far wider than any braille cell needs. They keep the arithmetic finite.
+pub type Length = Mm where 0.001 <= it <= 1000, "must be 0.001 to 1000"
+pub type Allowance = Mm where 0 <= it <= 1000, "must be 0 to 1000"
+pub type Offset = Mm where -1000 <= it <= 1000, "must be -1000 to 1000"
+pub type Volts = Int where 1 <= it <= 10_000
+pub type Percent = F64 where 0.0 <= it <= 99.0, "must be 0 to 99"
+pub type Force = F64 where 0.0 <= it <= 1e6, "must be 0 to 1000000"
+pub type Positive = F64 where 0.001 <= it <= 1e6, "must be 0.001 to 1000000"
+pub type D31 = F64 where 0.001 <= it <= 1e4, "must be 0.001 to 10000, without its minus sign"
+
+pub type Name = Text where is_name(it), "can't be blank or hold control characters"
+pub type Thicknesses = List<Length> where it.size > 0, "can't be empty"
+
+fn is_name(text: Str) -> Bool {
+  not text.is_blank() and not text.char_list().any(char => char.is_unsafe_to_print())
+}
+
+// A material that's stocked in several thicknesses.
+pub data Sheet {
+  name: Name,
+  thicknesses_mm: Thicknesses,
+  thickness_tolerance_mm: Allowance,
+  modulus_gpa: Positive,
+  modulus_tolerance_percent: Percent,
+  max_microstrain: Positive,
+}
+  where thicknesses_mm.all(thickness => thickness_tolerance_mm < thickness),
+    "thickness_tolerance_mm must be less than every thickness"
+
+pub data Ceramic {
+  sheet: format.Flat<Sheet>,
+  d31_pm_per_v: D31,
+  d31_tolerance_percent: Percent,
+  max_field_v_per_mm: Positive,
+}
+
+pub data Glue { thickness_mm: Allowance, thickness_tolerance_mm: Allowance, modulus_gpa: Positive }
+  where thickness_tolerance_mm <= thickness_mm, "thickness_tolerance_mm can't exceed thickness_mm"
+
+pub data Supply { max_volts: Volts, step_volts: Volts, tolerance_percent: Percent }
+  where step_volts <= max_volts, "step_volts can't exceed max_volts"
+
+// How strips are cut from the laminate.
+pub data Cut {
+  width_mm: Length,
+  width_tolerance_mm: Allowance,
+  length_step_mm: Length,
+  length_tolerance_mm: Allowance,  // of the clamp's face and of the tip, each measured from the pin
+  overhang_mm: Allowance,          // from the pin's centre to the tip
+  clamp_mm: Length,                // the part that's held in the clamp
+}
+  where width_tolerance_mm < width_mm, "width_tolerance_mm must be less than width_mm",
+    length_tolerance_mm <= overhang_mm,
+    "overhang_mm must be at least length_tolerance_mm, or a pin could miss its strip"
+
+pub data Pin {
+  diameter_mm: Length,
+  drag_mn: Force,
+  rest_height_mm: Offset,  // of the dot, while its strip is straight
+  rest_tolerance_mm: Allowance,
+  stop_height_mm: Length,  // of the dot, while its pin is against the end stop
+  stop_tolerance_mm: Allowance,
+}
+  where stop_tolerance_mm < stop_height_mm, "stop_tolerance_mm must be less than stop_height_mm",
+    rest_height_mm + rest_tolerance_mm <= stop_height_mm - stop_tolerance_mm,
+    "the rest height can't be above the end stop, counting both tolerances"
+
+pub data Finger { stiffness_mn_per_mm: Positive, press_mn: Force }
+
+// What a raised dot has to do to be read.
+pub data Reading { min_height_mm: Length, min_holding_force_mn: Positive }
+
+pub data Cell {
+  dot_pitch_mm: Length,
+  width_mm: Length,  // from one cell to the next along the line
+  max_depth_mm: Length,
+  max_height_mm: Length,
+  clearance_mm: Length,  // the least gap between a strip and any other strip or pin
+}
+
+pub data Job {
+  ceramics: List<Ceramic>,
+  shims: List<Sheet>,
+  glue: Glue,
+  supply: Supply,
+  cut: Cut,
+  pin: Pin,
+  finger: Finger,
+  reading: Reading,
+  cell: Cell,
+}
+  where ceramics.size > 0 and shims.size > 0, "the stock needs a ceramic and a shim",
+    are_distinct(ceramics.map(ceramic => ceramic.sheet.value.name)), "two ceramics share a name",
+    are_distinct(shims.map(shim => shim.name)), "two shims share a name"
+
+Job is Json
+
+fn are_distinct(names: [Name]) -> Bool { Set.of(names).size == names.size }
+
+pub data InvalidJob { message: Text }
+
+pub fn parse_job(text: Str) -> Job {
+  json.decode_strict<Job>(text) catch e {
+    line = e.offset.map(offset => "line {scan.position(text, offset).line}: ") else ""
+    field = if e.path.is_empty() { "" } else { "{e.path}: " }
+    fail InvalidJob { message: "{line}{field}{e.reason}" }
+  }
+}
