@@ -1,4 +1,5 @@
 // Helpers that several modules' tests share.
+import ./design { Design }
 import ./job { Job, parse_job }
 
 pub const sample_text: Str = embed "../examples/library.json"
@@ -14,3 +15,15 @@ pub fn is_close(actual: F64, expected: F64) -> Bool {
 pub type Notch = Int where 0 <= it <= 20
 
 pub fn between(low: F64, high: F64, notch: Notch) -> F64 { low + (high - low) * F64(notch) / 20.0 }
+
+// PZT-5H on brass.
+pub fn sample_design(job: Job) -> Design {
+  Design {
+    ceramic: job.ceramics[1],
+    ceramic_mm: 0.25,
+    shim: job.shims[0],
+    shim_mm: 0.1,
+    length_mm: 40,
+    volts: 280,
+  }
+}

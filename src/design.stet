@@ -1,0 +1,29 @@
+// The choices that make up a design.
+import ./job { Ceramic, Job, Length, Mm, Sheet, Volts }
+
+// A row of two dots. Row 0 has dots 1 and 4, and is the nearest to the clamp.
+pub type Row = Int where 0 <= it < row_count
+
+pub const row_count = 4
+
+// All eight strips are cut from one laminate: ceramic, glue, shim, glue and ceramic.
+pub data Design {
+  ceramic: read Ceramic,
+  ceramic_mm: Length,
+  shim: read Sheet,
+  shim_mm: Length,
+  length_mm: Length,  // from the clamp to the pin, on the shortest strips
+  volts: Volts,
+}
+
+// The distance from the clamp to a row's pins.
+pub fn Design.reach(self, job: Job, row: Row) -> Mm { @length_mm + job.cell.dot_pitch_mm * row }
+
+pub fn Design.thickness(self, job: Job) -> Mm {
+  (@ceramic_mm + job.glue.thickness_mm) * 2 + @shim_mm
+}
+
+pub fn Design.thickness_tolerance(self, job: Job) -> Mm {
+  each_side = @ceramic.sheet.value.thickness_tolerance_mm + job.glue.thickness_tolerance_mm
+  each_side * 2 + @shim.thickness_tolerance_mm
+}

@@ -1,0 +1,77 @@
+// The ways in which a strip, as built, can differ from its drawing.
+import arrays
+import ./design { Design, Row }
+import ./job { Job, Mm, Percent }
+
+pub table Factor  | label: Str        | unit: Str {
+  upper_ceramic   | "upper ceramic"   | "mm"
+  upper_glue      | "upper glue"      | "mm"
+  shim            | "shim"            | "mm"
+  lower_glue      | "lower glue"      | "mm"
+  lower_ceramic   | "lower ceramic"   | "mm"
+  width           | "width"           | "mm"
+  reach           | "clamp to pin"    | "mm"
+  ceramic_modulus | "ceramic modulus" | "GPa"
+  shim_modulus    | "shim modulus"    | "GPa"
+  d31             | "d31"             | "pm/V"
+  volts           | "drive"           | "V"
+  rest_height     | "rest height"     | "mm"
+  stop_height     | "end stop"        | "mm"
+}
+
+const factor_count = 13
+pub const case_count = 1 << factor_count
+
+// A tolerance case has a bit for each factor, which is set if that factor is at its high end.
+pub type Case = Int where 0 <= it < case_count
+
+pub data Band { low: F64, high: F64 }
+
+fn plus_or_minus(nominal: Mm, tolerance: Mm) -> Band {
+  Band { low: F64(nominal - tolerance), high: F64(nominal + tolerance) }
+}
+
+fn within_percent(nominal: F64, percent: Percent) -> Band {
+  // Dividing last keeps 200 V + 10% at exactly 220 V, which matters if that's the limit.
+  Band { low: nominal * (100.0 - percent) / 100.0, high: nominal * (100.0 + percent) / 100.0 }
+}
+
+fn band(job: Job, design: Design, row: Row, factor: Factor) -> Band {
+  ceramic = design.ceramic.sheet.value
+  match factor {
+    :upper_ceramic | :lower_ceramic =>
+      plus_or_minus(design.ceramic_mm, ceramic.thickness_tolerance_mm)
+    :upper_glue | :lower_glue =>
+      plus_or_minus(job.glue.thickness_mm, job.glue.thickness_tolerance_mm)
+    :shim => plus_or_minus(design.shim_mm, design.shim.thickness_tolerance_mm)
+    :width => plus_or_minus(job.cut.width_mm, job.cut.width_tolerance_mm)
+    :reach => plus_or_minus(design.reach(job, row), job.cut.length_tolerance_mm)
+    :ceramic_modulus => within_percent(ceramic.modulus_gpa, ceramic.modulus_tolerance_percent)
+    :shim_modulus => within_percent(design.shim.modulus_gpa, design.shim.modulus_tolerance_percent)
+    :d31 => within_percent(design.ceramic.d31_pm_per_v, design.ceramic.d31_tolerance_percent)
+    :volts => within_percent(F64(design.volts), job.supply.tolerance_percent)
+    :rest_height => plus_or_minus(job.pin.rest_height_mm, job.pin.rest_tolerance_mm)
+    :stop_height => plus_or_minus(job.pin.stop_height_mm, job.pin.stop_tolerance_mm)
+  }
+}
+
+// One strip as built, with a value for each factor.
+pub data Specimen { values: [F64; factor_count] }
+
+pub fn Specimen.value(self, factor: Factor) -> F64 { @values[Int(factor)] }
+
+// The range of each factor, for the strips of one row.
+pub data Tolerances { bands: [Band; factor_count] }
+
+pub fn Tolerances.new(job: Job, design: Design, row: Row) -> Tolerances {
+  Tolerances { bands: arrays.map(Factor.all, factor => band(job, design, row, factor)) }
+}
+
+pub fn Tolerances.specimen(self, case: Case) -> Specimen {
+  var values = [0.0; factor_count]
+  for index, range in @bands {
+    values[index] = if ((case >> index) & 1) == 1 { range.high } else { range.low }
+  }
+
+  Specimen { values }
+}
