@@ -1,0 +1,87 @@
+// What one strip does to its dot, raised and lowered.
+import ./contact { Fingertip, Lift }
+import ./job { Job }
+import ./laminate { Beam, Layer, Load }
+import ./tolerance { Specimen }
+
+const gigapascal = 1e6  // in mN/mm²
+const picometre = 1e-9  // in mm
+const microstrain = 1e-6
+
+// Positions in the list of layers.
+const lower_ceramic = 0
+const shim = 2
+const upper_ceramic = 4
+
+pub data Behavior {
+  dot_height: F64,      // in mm, under the reading finger
+  holding_force: F64,   // in mN, at the least readable height
+  lowered_height: F64,  // in mm, with no finger to help it down
+  ceramic_strain: F64,  // in microstrain
+  shim_strain: F64,     // in microstrain
+  field: F64,           // in V/mm
+  volts: F64,
+  rise: F64,  // in mm, the most that any part of the strip moves up from straight
+  drop: F64,  // the same, downward
+}
+
+// The strip's layers, with the voltage across one ceramic, which then tries to shorten.
+fn layers(job: Job, strip: Specimen, driven: Size) -> [Layer; 5] {
+  ceramic = strip.value(:ceramic_modulus) * gigapascal
+  glue = job.glue.modulus_gpa * gigapascal
+  var sandwich = [
+    Layer { thickness: strip.value(:lower_ceramic), modulus: ceramic },
+    Layer { thickness: strip.value(:lower_glue), modulus: glue },
+    Layer { thickness: strip.value(:shim), modulus: strip.value(:shim_modulus) * gigapascal },
+    Layer { thickness: strip.value(:upper_glue), modulus: glue },
+    Layer { thickness: strip.value(:upper_ceramic), modulus: ceramic },
+  ]
+
+  field = strip.value(:volts) / sandwich[driven].thickness
+  sandwich[driven].free_strain = -strip.value(:d31) * picometre * field
+  sandwich
+}
+
+fn lift(job: Job, strip: Specimen, beam: Beam) -> Lift {
+  reach = strip.value(:reach)
+  Lift {
+    stiffness: beam.stiffness(reach),
+    free_height: strip.value(:rest_height) + beam.free_deflection(reach),
+    drag: job.pin.drag_mn,
+    stop_height: strip.value(:stop_height),
+  }
+}
+
+pub fn solve(job: Job, strip: Specimen) -> Behavior {
+  raised_layers = layers(job, strip, upper_ceramic)
+  lowered_layers = layers(job, strip, lower_ceramic)
+  raised = Beam(raised_layers, strip.value(:width))
+  lowered = Beam(lowered_layers, strip.value(:width))
+  up = lift(job, strip, raised)
+  down = lift(job, strip, lowered)
+
+  // A firm touch presses any dot flat, so that's the heaviest load, however lightly people read.
+  reach = strip.value(:reach)
+  on_raised = Load { force: max(up.load_below(0.0), up.drag), at: reach }
+  on_lowered = Load { force: max(down.load_below(0.0), down.drag), at: reach }
+  var strains = [0.0; 5]
+  for layer in [lower_ceramic, shim, upper_ceramic] {
+    peak = max(raised.peak_strain(layer, on_raised), lowered.peak_strain(layer, on_lowered))
+    strains[layer] = peak / microstrain
+  }
+
+  tip = reach + F64(job.cut.overhang_mm + job.cut.length_tolerance_mm)
+  from_stop = Load { force: up.load_below(up.stop_height), at: reach }
+  finger = Fingertip { stiffness: job.finger.stiffness_mn_per_mm, press: job.finger.press_mn }
+  Behavior {
+    dot_height: up.height_under(finger),
+    holding_force: up.holding_force(F64(job.reading.min_height_mm)),
+    lowered_height: down.free_height,
+    ceramic_strain: max(strains[lower_ceramic], strains[upper_ceramic]),
+    shim_strain: strains[shim],
+    field: strip.value(:volts) / min(strip.value(:upper_ceramic), strip.value(:lower_ceramic)),
+    volts: strip.value(:volts),
+    rise: raised.deflection(tip, from_stop),
+    drop: -lowered.deflection(tip, on_lowered),
+  }
+}
