@@ -73,6 +73,8 @@ pub data Pin {
     rest_height_mm + rest_tolerance_mm <= stop_height_mm - stop_tolerance_mm,
     "the rest height can't be above the end stop, counting both tolerances"
 
+pub fn Pin.radius(self) -> Mm { Mm.units(@diameter_mm.units.ceil_div(2)) }
+
 pub data Finger { stiffness_mn_per_mm: Positive, press_mn: Force }
 
 // What a raised dot has to do to be read.
@@ -99,11 +101,24 @@ pub data Job {
 }
   where ceramics.size > 0 and shims.size > 0, "the stock needs a ceramic and a shim",
     are_distinct(ceramics.map(ceramic => ceramic.sheet.value.name)), "two ceramics share a name",
-    are_distinct(shims.map(shim => shim.name)), "two shims share a name"
+    are_distinct(shims.map(shim => shim.name)), "two shims share a name",
+    (cut.overhang_mm + cut.length_tolerance_mm + cell.clearance_mm) * 2 + pin.diameter_mm
+      <= cell.dot_pitch_mm * 2,
+    "a pin wouldn't clear the tip of the strip above: shorten cut.overhang_mm or use a thinner pin",
+    pin.diameter_mm + cell.clearance_mm <= cell.dot_pitch_mm,
+    "the pins are too thick for the dot pitch and the clearance",
+    cell.dot_pitch_mm + pin.diameter_mm
+      <= (cut.width_mm - cut.width_tolerance_mm) * 2 + cell.clearance_mm,
+    "the strips are too narrow for the pins to stand on"
 
 Job is Json
 
 fn are_distinct(names: [Name]) -> Bool { Set.of(names).size == names.size }
+
+// The least distance from the clamp to a pin that keeps the two apart.
+pub fn Job.min_length(self) -> Mm {
+  @cut.length_tolerance_mm + @cell.clearance_mm + @pin.radius()
+}
 
 pub data InvalidJob { message: Text }
 

@@ -39,3 +39,10 @@ test "parts that contradict each other are refused" {
 test "a name can't send control codes to the terminal" {
   expect refusal("brass", `\u001b[2J`).ends_with("can't be blank or hold control characters")
 }
+
+test "a cell whose pins can't be placed is refused, and one that just fits isn't" {
+  expect refusal(`"overhang_mm": 1`, `"overhang_mm": 1.4`) == "accepted"
+  expect refusal(`"overhang_mm": 1`, `"overhang_mm": 1.401`).contains("wouldn't clear the tip")
+  expect refusal("2.8", "1.9") == "accepted"
+  expect refusal("2.8", "1.899").contains("too narrow")
+}
