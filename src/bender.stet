@@ -81,7 +81,8 @@ pub fn solve(job: Job, strip: Specimen) -> Behavior {
     shim_strain: strains[shim],
     field: strip.value(:volts) / min(strip.value(:upper_ceramic), strip.value(:lower_ceramic)),
     volts: strip.value(:volts),
-    rise: raised.deflection(tip, from_stop),
-    drop: -lowered.deflection(tip, on_lowered),
+    // The extremes are at the tip, or else at the clamp, which stays still.
+    rise: max(raised.deflection(tip, from_stop), 0.0),
+    drop: max(-lowered.deflection(tip, on_lowered), 0.0),
   }
 }

@@ -27,3 +27,8 @@ pub fn sample_design(job: Job) -> Design {
     volts: 280,
   }
 }
+
+// The sample design is strained too far. A longer, stiffer one isn't.
+pub fn passing_design(job: Job) -> Design {
+  Design { ..sample_design(job), ceramic_mm: 0.3, shim_mm: 0.2, length_mm: 52 }
+}

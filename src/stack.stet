@@ -127,7 +127,7 @@ pub fn Stack.new(job: Job, design: Design, travels: [Travel; row_count]) -> Stac
   Stack { strips, clearance: gap, depth, width: lane_pitch(job) * 2, height }
 }
 
-spec fn Strip.has_room(self, job: Job, design: Design, travel: Travel) -> Bool {
+pub spec fn Strip.has_room(self, job: Job, design: Design, travel: Travel) -> Bool {
   cut = job.cut
   longest = cut.clamp_mm
     + design.length_mm

@@ -1,0 +1,182 @@
+// Tries a design in its tolerance cases, and decides whether it passes.
+import arrays
+import ./bender { Behavior, solve }
+import ./design { Design, Row, row_count }
+import ./job { Job, Mm }
+import ./limits { Dimension, Measure }
+import ./stack { Distance, Stack, Travel }
+import ./tolerance { Case, Tolerances, case_count }
+
+// The worst value of a measure, and where it occurs.
+pub data Extreme { value: F64, row: Row, case: Case }
+
+// The worst that a row's strips do. There's an extreme for each Measure.
+pub data RowSurvey { extremes: [Extreme; 7], rise: Extreme, drop: Extreme }
+
+pub fn RowSurvey.worst(self, measure: Measure) -> Extreme { @extremes[Int(measure)] }
+
+// These keep a NaN, so that it can't hide behind a good case.
+fn lesser(a: Extreme, b: Extreme) -> Extreme {
+  if a.value.is_nan() or a.value <= b.value { a } else { b }
+}
+
+fn greater(a: Extreme, b: Extreme) -> Extreme {
+  if a.value.is_nan() or a.value >= b.value { a } else { b }
+}
+
+fn worse(measure: Measure, a: Extreme, b: Extreme) -> Extreme {
+  if measure.is_minimum { lesser(a, b) } else { greater(a, b) }
+}
+
+fn round_up(mm: F64) -> Distance {
+  micrometres = (mm * 1000.0).ceil().to_int(0) else panic("the job's ranges keep a travel finite")
+  Mm.units(micrometres)
+}
+
+pub fn RowSurvey.travel(self) -> Travel {
+  Travel { rise: round_up(@rise.value), drop: round_up(@drop.value) }
+}
+
+fn RowSurvey.merged(self, other: RowSurvey) -> RowSurvey {
+  RowSurvey {
+    extremes: arrays.map(
+      Measure.all,
+      measure => worse(measure, @worst(measure), other.worst(measure)),
+    ),
+    rise: greater(@rise, other.rise),
+    drop: greater(@drop, other.drop),
+  }
+}
+
+// The requirements on one strip, written out apart from the tables in limits.stet.
+spec fn is_sound(job: Job, design: Design, strip: Behavior) -> Bool {
+  strip.dot_height >= F64(job.reading.min_height_mm)
+    and strip.holding_force >= job.reading.min_holding_force_mn
+    and strip.lowered_height <= 0.0
+    and strip.ceramic_strain <= design.ceramic.sheet.value.max_microstrain
+    and strip.shim_strain <= design.shim.max_microstrain
+    and strip.field <= design.ceramic.max_field_v_per_mm
+    and strip.volts <= F64(job.supply.max_volts)
+}
+
+spec fn RowSurvey.meets_all(self, job: Job, design: Design) -> Bool {
+  every measure: Measure {
+    measure.meets(@worst(measure).value, measure.limit(job, design))
+  }
+}
+
+spec fn is_sound_in(job: Job, design: Design, row: Row, case: Case) -> Bool {
+  opaque
+  is_sound(job, design, solve(job, Tolerances(job, design, row).specimen(case)))
+}
+
+spec fn travel_in(job: Job, design: Design, row: Row, case: Case) -> (F64, F64) {
+  opaque
+  strip = solve(job, Tolerances(job, design, row).specimen(case))
+  (strip.rise, strip.drop)
+}
+
+spec fn RowSurvey.covers(self, travel: (F64, F64)) -> Bool {
+  (@rise.value.is_nan() or travel.0 <= @rise.value)
+    and (@drop.value.is_nan() or travel.1 <= @drop.value)
+}
+
+fn survey_case(
+  job: Job,
+  design: Design,
+  tolerances: Tolerances,
+  row: Row,
+  case: Case,
+) -> RowSurvey {
+  proved require identical(tolerances, Tolerances(job, design, row))
+
+  claim result.meets_all(job, design) == is_sound_in(job, design, row, case)
+  claim result.covers(travel_in(job, design, row, case))
+
+  behavior = solve(job, tolerances.specimen(case))
+  RowSurvey {
+    extremes: arrays.map(Measure.all, measure => Extreme {
+      value: measure.value(behavior),
+      row,
+      case,
+    }),
+    rise: Extreme { value: behavior.rise, row, case },
+    drop: Extreme { value: behavior.drop, row, case },
+  }
+}
+
+fn survey_row(job: Job, design: Design, row: Row, cases: [Case]) -> RowSurvey {
+  require cases.size > 0
+
+  claim result.meets_all(job, design) == every case in cases { is_sound_in(job, design, row, case) }
+  claim every case in cases { result.covers(travel_in(job, design, row, case)) }
+
+  tolerances = Tolerances(job, design, row)
+  var survey = survey_case(job, design, tolerances, row, cases[0])
+  for at in 1..cases.size {
+    invariant survey.meets_all(job, design)
+      == every case in cases[..at] { is_sound_in(job, design, row, case) }
+    invariant every case in cases[..at] { survey.covers(travel_in(job, design, row, case)) }
+
+    survey = survey.merged(survey_case(job, design, tolerances, row, cases[at]))
+  }
+
+  survey
+}
+
+pub type Assessment {
+  pub readonly job: read Job,
+  pub readonly design: Design,
+  pub readonly rows: [RowSurvey; row_count],
+  pub readonly stack: Stack,
+}
+
+// With only some of the cases, a design can look better than it is, but never worse.
+pub fn assess_cases(job: Job, design: Design, cases: [Case]) -> Assessment {
+  all_rows: [Row; row_count] = [0, 1, 2, 3]
+  rows = arrays.map(all_rows, row => survey_row(job, design, row, cases))
+  Assessment { job, design, rows, stack: Stack(job, design, arrays.map(rows, row => row.travel())) }
+}
+
+pub fn assess(job: Job, design: Design) -> Assessment {
+  // A design passes just when its stack fits and every row is sound in every tolerance case.
+  claim result.passes()
+    == (result.stack.depth <= job.cell.max_depth_mm
+      and result.stack.width <= job.cell.width_mm
+      and result.stack.height <= job.cell.max_height_mm
+      and every row in 0..row_count {
+        every case in 0..case_count { is_sound_in(job, design, row, case) }
+      })
+
+  // Each strip has room for its travel in every case.
+  claim every strip in result.stack.strips {
+    strip.has_room(job, design, result.rows[strip.dot.row].travel())
+  }
+
+  claim every row in 0..row_count {
+    every case in 0..case_count { result.rows[row].covers(travel_in(job, design, row, case)) }
+  }
+
+  var cases = List<Case>()
+  for case in 0..case_count { cases.push(case) }
+  prove every case in 0..case_count { cases[case] == case and cases.has(case) }
+  assess_cases(job, design, cases)
+}
+
+pub fn Assessment.worst(self, measure: Measure) -> Extreme {
+  var extreme = @rows[0].worst(measure)
+  for row in @rows[1..] { extreme = worse(measure, extreme, row.worst(measure)) }
+  extreme
+}
+
+pub fn Assessment.meets(self, measure: Measure) -> Bool {
+  measure.meets(@worst(measure).value, measure.limit(@job, @design))
+}
+
+pub fn Assessment.fits(self, dimension: Dimension) -> Bool {
+  dimension.size(@stack) <= dimension.limit(@job)
+}
+
+pub fn Assessment.passes(self) -> Bool {
+  Measure.all.all(measure => @meets(measure)) and Dimension.all.all(dimension => @fits(dimension))
+}
