@@ -120,12 +120,12 @@ pub fn Job.min_length(self) -> Mm {
   @cut.length_tolerance_mm + @cell.clearance_mm + @pin.radius()
 }
 
-pub data InvalidJob { message: Text }
+pub data InvalidInput { message: Text }
 
 pub fn parse_job(text: Str) -> Job {
   json.decode_strict<Job>(text) catch e {
     line = e.offset.map(offset => "line {scan.position(text, offset).line}: ") else ""
     field = if e.path.is_empty() { "" } else { "{e.path}: " }
-    fail InvalidJob { message: "{line}{field}{e.reason}" }
+    fail InvalidInput { message: "{line}{field}{e.reason}" }
   }
 }

@@ -1,0 +1,163 @@
+// Words an assessment for the workshop.
+import unicode
+import ./assessment { Assessment, Extreme }
+import ./design { Row }
+import ./limits { Dimension, Measure }
+import ./stack { Dot }
+import ./tolerance { Factor, Specimen, Tolerances, case_count }
+
+fn places(measure: Measure) -> Int {
+  if measure is :dot_height | :lowered_height { 3 } else { 1 }
+}
+
+// Rounds toward the bad side, so that a figure never flatters a design.
+fn figure(measure: Measure, value: F64) -> Text {
+  digits = places(measure)
+  var shown = value.round_to(digits)
+  if not measure.meets(value, shown) {
+    step = 0.1.powi(digits)
+    shown += if measure.is_minimum { -step } else { step }
+  }
+
+  shown.to_fixed(digits)
+}
+
+fn dots_of(row: Row) -> Text {
+  numbers = Dot.all.filter(dot => dot.row == row).map(dot => "{dot.number}")
+  "dots {numbers.join(" and ")}"
+}
+
+fn mark(is_met: Bool) -> Text {
+  if is_met { "ok" } else { "FAILS" }
+}
+
+fn verdict(assessment: Assessment) -> Text {
+  if assessment.passes() {
+    return "PASS: meets every limit in all {case_count.with_commas()} tolerance cases.\n"
+  }
+
+  unmet = Measure.all.filter(measure => not assessment.meets(measure))
+  oversize = Dimension.all.filter(dimension => not assessment.fits(dimension))
+  names = unmet.map(measure => "{measure.label}") + oversize.map(side => "stack {side.name}")
+  "FAIL: {names.join(", ")}.\n"
+}
+
+fn summary(assessment: Assessment) -> Text {
+  design = assessment.design
+  cut = assessment.job.cut
+  unicode.format_table(
+    [
+      ["Ceramic", "{design.ceramic_mm} mm {design.ceramic.sheet.value.name}, on each face"],
+      ["Shim", "{design.shim_mm} mm {design.shim.name}"],
+      ["Strips", "{design.thickness(assessment.job)} mm thick with glue, {cut.width_mm} mm wide"],
+      ["Length", "{design.length_mm} mm from clamp to pin, on the shortest"],
+      ["Drive", "{design.volts} V"],
+    ],
+    [],
+  )
+}
+
+fn checks(assessment: Assessment) -> Text {
+  var lines: List<List<Text>> = [["Check", "Worst", "Limit", "Result", "Where"]]
+  for measure in Measure.all {
+    worst = assessment.worst(measure)
+    bound = if measure.is_minimum { "at least" } else { "at most" }
+    limit = "{bound} {measure.limit(assessment.job, assessment.design)} {measure.unit}"
+    is_everywhere = assessment.rows.all(row => row.worst(measure).value == worst.value)
+    place = if is_everywhere { "all dots" } else { dots_of(worst.row) }
+    lines.push([
+      measure.label,
+      figure(measure, worst.value),
+      limit,
+      mark(assessment.meets(measure)),
+      place,
+    ])
+  }
+
+  for dimension in Dimension.all {
+    lines.push([
+      "stack {dimension.name}",
+      "{dimension.size(assessment.stack)}",
+      "at most {F64(dimension.limit(assessment.job))} mm",
+      mark(assessment.fits(dimension)),
+    ])
+  }
+
+  unicode.format_table(lines, [:left, :right])
+}
+
+fn strips(assessment: Assessment) -> Text {
+  cut = assessment.job.cut
+  var lines: List<List<Text>> = [
+    ["Dot", "Pile", "Cut to", "Clamp to pin", "Level", "Rise", "Drop", "Dot height", "Holds"],
+  ]
+
+  for strip in assessment.stack.strips.sorted_by(
+    strip => (strip.dot.column is :right, strip.level)
+  ) {
+    survey = assessment.rows[strip.dot.row]
+    reach = assessment.design.reach(assessment.job, strip.dot.row)
+    lines.push([
+      "{strip.dot.number}",
+      strip.dot.column.name,
+      "{cut.clamp_mm + reach + cut.overhang_mm}",
+      "{reach}",
+      "{strip.level}",
+      "{survey.travel().rise}",
+      "{survey.travel().drop}",
+      figure(:dot_height, survey.worst(:dot_height).value),
+      "{figure(:holding_force, survey.worst(:holding_force).value)} mN",
+    ])
+  }
+
+  "Strips, in mm. A level is from the stack's ceiling down to the strip's top face.\n"
+    + unicode.format_table(lines, [
+      :left,
+      :left,
+      :right,
+      :right,
+      :right,
+      :right,
+      :right,
+      :right,
+      :right,
+    ])
+}
+
+fn specimen(assessment: Assessment, extreme: Extreme) -> Specimen {
+  Tolerances(assessment.job, assessment.design, extreme.row).specimen(extreme.case)
+}
+
+fn extreme_cases(assessment: Assessment) -> Text {
+  // All the dots that fall short hold nothing, so their heights have to tell them apart.
+  least_force = assessment.worst(:holding_force)
+  weakest = if least_force.value > 0.0 { least_force } else { assessment.worst(:dot_height) }
+  strongest = assessment.worst(:ceramic_strain)
+  (weak, strong) = (specimen(assessment, weakest), specimen(assessment, strongest))
+
+  var lines: List<List<Text>> = [
+    ["Tolerance case", "Weakest", "Most strained"],
+    ["strips of", dots_of(weakest.row), dots_of(strongest.row)],
+  ]
+
+  for factor in Factor.all {
+    lines.push([
+      factor.label,
+      weak.value(factor).to_fixed(3),
+      strong.value(factor).to_fixed(3),
+      factor.unit,
+    ])
+  }
+
+  unicode.format_table(lines, [:left, :right, :right])
+}
+
+pub fn describe(assessment: Assessment) -> Text {
+  [
+    verdict(assessment),
+    summary(assessment),
+    checks(assessment),
+    strips(assessment),
+    extreme_cases(assessment),
+  ].join("\n")
+}

@@ -1,0 +1,12 @@
+test "a figure that just misses its limit isn't rounded onto it" {
+  expect figure(:holding_force, 49.99) == "49.9"
+  expect figure(:dot_height, 0.4999) == "0.499"
+  expect figure(:ceramic_strain, 600.01) == "600.1"
+  expect figure(:lowered_height, 0.0001) == "0.001"
+}
+
+test "a figure that needs no rounding is left alone, and a zero has no sign" {
+  expect figure(:volts, 288.4) == "288.4"
+  expect figure(:dot_height, 0.72) == "0.720"
+  expect figure(:lowered_height, each(-0.0001, -0.0009)) == "0.000"
+}
