@@ -12,12 +12,16 @@ pub data Design {
   ceramic_mm: Length,
   shim: read Sheet,
   shim_mm: Length,
-  length_mm: Length,  // from the clamp to the pin, on the shortest strips
+  length_mm: Mm,  // from the clamp to the pin, on the shortest strips
   volts: Volts,
 }
 
 // The distance from the clamp to a row's pins.
 pub fn Design.reach(self, job: Job, row: Row) -> Mm { @length_mm + job.cell.dot_pitch_mm * row }
+
+pub fn Design.cut_length(self, job: Job, row: Row) -> Mm {
+  job.cut.clamp_mm + @reach(job, row) + job.cut.overhang_mm
+}
 
 pub fn Design.thickness(self, job: Job) -> Mm {
   (@ceramic_mm + job.glue.thickness_mm) * 2 + @shim_mm

@@ -6,12 +6,19 @@ import ./assessment { Assessment, assess }
 import ./choice { Choice }
 import ./job { InvalidInput, Job, parse_job }
 import ./report
+import ./search { Goal, best_design }
 
 // Sizes the piezoelectric strips that lift a braille cell's eight dots.
 type Command =
-  | check(job: cli.FileOrDash, Choice)  // solve and judge a design of your own
+  | design(job: cli.FileOrDash, Search)  // search the stock for the best design
+  | check(job: cli.FileOrDash, Choice)   // solve and judge a design of your own
+
+data Search {
+  least: Goal = :ceramic,  // what to have as little of as possible
+}
 
 Command is cli.Cli
+Search is cli.Cli { least as "--least" }
 
 fn read_job(file: cli.FileOrDash) -> Job {
   bytes = io.reader_or_stdin(file.path()).read_all() catch e {
@@ -31,6 +38,17 @@ fn show(assessment: Assessment) -> u8 {
 
 fn run(command: Command) -> u8 {
   match command {
+    :design(file, options) => {
+      job = read_job(file)
+      best = assess(job, best_design(job, options.least))
+      if best.passes() {
+        Console.print("Of the designs that pass, this has the least {options.least.label}.")
+      } else {
+        Console.print("No design passes. This one comes nearest.")
+      }
+
+      show(best)
+    }
     :check(file, choice) => {
       job = read_job(file)
       show(assess(job, choice.design(job)))

@@ -3,6 +3,7 @@ import server/scenarios { CommandResult, run_command, write_file }
 import ./helpers { sample_text }
 
 const check_report: Str = embed "../test/check.out"
+const design_report: Str = embed "../test/design.out"
 const laminate = "--ceramic PZT-5H --ceramic-mm 0.3 --shim brass --shim-mm 0.2"
 const good_check = "check job {laminate} --length-mm 52 --volts 280"
 
@@ -56,5 +57,37 @@ test "a job that can't be read is refused" with scenarios {
     expect run_command(good_check) == refused("job: line 47: cut.width_mm: must be 0.001 to 1000")
     write_file("job", [u8(0xff)])
     expect run_command(good_check) == refused("job: isn't UTF-8")
+  })
+}
+
+// With this step, the only length that fits is the best one, which keeps the search short.
+const one_length = sample_text.replace(`"length_step_mm": 0.5`, `"length_step_mm": 44.5`)
+
+test "design reports a design that check agrees with" with scenarios {
+  with_tool(() => {
+    expect run_command("design -", input: one_length) == CommandResult { stdout: design_report }
+
+    best = "--ceramic PZT-5H --ceramic-mm 0.25 --shim glass-epoxy --shim-mm 0.2"
+    checked = run_command("check job {best} --length-mm 44.5 --volts 260")
+    expect design_report.cut('\n').1 == checked.stdout
+  })
+}
+
+test "design can aim for something else" with scenarios {
+  with_tool(() => {
+    output =
+      run_command("design - --least height", input: one_length.replace("44.5", "45.5")).stdout
+    expect output.starts_with("Of the designs that pass, this has the least stack height.\n")
+    expect output.contains("stack height     9.597")
+  })
+}
+
+test "design says what's in the way when nothing passes" with scenarios {
+  with_tool(() => {
+    narrow = run_command("design -", input: one_length.replace("6.4", "6"))
+    expect narrow.exit_code == 1
+    expect narrow.stdout.starts_with(
+      "No design passes. This one comes nearest.\nFAIL: stack width.\n"
+    )
   })
 }

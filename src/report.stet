@@ -87,7 +87,6 @@ fn checks(assessment: Assessment) -> Text {
 }
 
 fn strips(assessment: Assessment) -> Text {
-  cut = assessment.job.cut
   var lines: List<List<Text>> = [
     ["Dot", "Pile", "Cut to", "Clamp to pin", "Level", "Rise", "Drop", "Dot height", "Holds"],
   ]
@@ -96,12 +95,11 @@ fn strips(assessment: Assessment) -> Text {
     strip => (strip.dot.column is :right, strip.level)
   ) {
     survey = assessment.rows[strip.dot.row]
-    reach = assessment.design.reach(assessment.job, strip.dot.row)
     lines.push([
       "{strip.dot.number}",
       strip.dot.column.name,
-      "{cut.clamp_mm + reach + cut.overhang_mm}",
-      "{reach}",
+      "{assessment.design.cut_length(assessment.job, strip.dot.row)}",
+      "{assessment.design.reach(assessment.job, strip.dot.row)}",
       "{strip.level}",
       "{survey.travel().rise}",
       "{survey.travel().drop}",

@@ -1,0 +1,134 @@
+// Finds the best design that the stock, the cutting step and the supply's settings allow.
+import ./assessment { Assessment, assess, assess_cases }
+import ./design { Design, row_count }
+import ./job { Job, Mm, Volts }
+import ./limits { Dimension, Measure }
+import ./tolerance { Case }
+
+// What the best design has the least of.
+pub table Goal | label: Str {
+  ceramic      | "ceramic"
+  depth        | "stack depth"
+  height       | "stack height"
+  volts        | "voltage"
+}
+
+// The shortest length is listed even if it's too deep, so that there's always a design to report
+// on.
+fn lengths(job: Job) -> List<Mm> {
+  cut = job.cut
+  stagger = job.cell.dot_pitch_mm * (row_count - 1)
+  longest =
+    job.cell.max_depth_mm - cut.clamp_mm - stagger - cut.overhang_mm - cut.length_tolerance_mm * 2
+  step = cut.length_step_mm.units
+  first = job.min_length().units.round_up(step)
+  var found = List<Mm>()
+  for units in first..=max(first, longest.units) by step { found.push(Mm.units(units)) }
+  found
+}
+
+// A design for each laminate that the stock can make, at one length and voltage.
+fn laminates(job: Job, length_mm: Mm, volts: Volts) -> List<Design> {
+  var designs = List<Design>()
+  for ceramic in job.ceramics {
+    for ceramic_mm in ceramic.sheet.value.thicknesses_mm {
+      for shim in job.shims {
+        for shim_mm in shim.thicknesses_mm {
+          designs.push(Design { ceramic, ceramic_mm, shim, shim_mm, length_mm, volts })
+        }
+      }
+    }
+  }
+
+  designs
+}
+
+// Adds up how far each limit is missed, as a share of that limit.
+fn shortfall(assessment: Assessment) -> F64 {
+  job = assessment.job
+  var total = 0.0
+  for measure in Measure.all {
+    if assessment.meets(measure) { continue }
+    limit = measure.limit(job, assessment.design)
+
+    // A lowered dot's limit is 0, so its miss is set against a raised dot's height.
+    scale = if measure is :lowered_height { F64(job.reading.min_height_mm) } else { limit }
+    total += (assessment.worst(measure).value - limit).abs() / scale
+  }
+
+  for dimension in Dimension.all {
+    if assessment.fits(dimension) { continue }
+    total += F64(dimension.size(assessment.stack)) / F64(dimension.limit(job)) - 1.0
+  }
+
+  total
+}
+
+// Ranks are compared field by field, and the lower one is better. A design that passes misses no
+// limit.
+data Rank { misses: Int, shortfall: F64, goal: Int, ceramic: Int, volts: Int, height: Int }
+
+Rank is Ordered
+
+fn rank(assessment: Assessment, goal: Goal) -> Rank {
+  design = assessment.design
+
+  // Every design has the same width, so this is in proportion to the ceramic's volume.
+  var ceramic = 0
+  for row in 0..row_count {
+    ceramic += design.ceramic_mm.units * design.cut_length(assessment.job, row).units
+  }
+
+  Rank {
+    misses: Measure.all.count(measure => not assessment.meets(measure))
+      + Dimension.all.count(dimension => not assessment.fits(dimension)),
+    shortfall: shortfall(assessment),
+    goal: match goal {
+      :ceramic => ceramic
+      :depth => assessment.stack.depth.units
+      :height => assessment.stack.height.units
+      :volts => design.volts
+    },
+    ceramic,
+    volts: design.volts,
+    height: assessment.stack.height.units,
+  }
+}
+
+// The few cases that gave this assessment its extremes.
+fn deciding_cases(assessment: Assessment) -> List<Case> {
+  var cases = List<Case>()
+  for row in assessment.rows {
+    for extreme in row.extremes { cases.push_unique(extreme.case) }
+    for extreme in [row.rise, row.drop] { cases.push_unique(extreme.case) }
+  }
+
+  cases
+}
+
+// Returns the best design that passes or, if none does, the one that comes nearest.
+//
+// Designs tend to have the same worst cases. So each is first tried in those of the last one that
+// was fully assessed. More cases can only make its rank worse, so if it already loses, it's
+// dropped.
+pub fn best_design(job: Job, goal: Goal) -> Design {
+  var best: (Design, Rank)? = none, suspects = List<Case>()
+  for length in lengths(job) {
+    for volts in job.supply.step_volts..=job.supply.max_volts by job.supply.step_volts {
+      for design in laminates(job, length, volts) {
+        if best is some((_, to_beat))
+            and rank(assess_cases(job, design, suspects), goal) >= to_beat {
+          continue
+        }
+
+        assessment = assess(job, design)
+        suspects = deciding_cases(assessment)
+        earned = rank(assessment, goal)
+        if best is some((_, to_beat)) and earned >= to_beat { continue }
+        best = (design, earned)
+      }
+    }
+  }
+
+  (best else panic("a job allows at least one design")).0
+}
