@@ -1,7 +1,8 @@
 // Words an assessment for the workshop.
 import unicode
 import ./assessment { Assessment, Extreme }
-import ./design { Row }
+import ./design { Design, Row, row_count }
+import ./job { Job }
 import ./limits { Dimension, Measure }
 import ./stack { Dot }
 import ./tolerance { Factor, Specimen, Tolerances, case_count }
@@ -22,10 +23,11 @@ fn figure(measure: Measure, value: F64) -> Text {
   shown.to_fixed(digits)
 }
 
-fn dots_of(row: Row) -> Text {
-  numbers = Dot.all.filter(dot => dot.row == row).map(dot => "{dot.number}")
-  "dots {numbers.join(" and ")}"
+fn dot_numbers(row: Row) -> List<Text> {
+  Dot.all.filter(dot => dot.row == row).map(dot => "{dot.number}")
 }
+
+fn dots_of(row: Row) -> Text { "dots {dot_numbers(row).join(" and ")}" }
 
 fn mark(is_met: Bool) -> Text {
   if is_met { "ok" } else { "FAILS" }
@@ -122,6 +124,23 @@ fn strips(assessment: Assessment) -> Text {
     ])
 }
 
+fn side_view(job: Job, design: Design) -> Text {
+  first_pin = 24  // in columns
+  pitch = 6
+
+  var numbers = " ".repeat(first_pin - 1), surface = "-".repeat(first_pin), pile = ""
+  for row in 0..row_count {
+    numbers += dot_numbers(row).join(",").pad_end(pitch)
+    surface += "o".pad_end(pitch, '-')
+    strip = "###".pad_end(first_pin + pitch * row, '=') + "|="
+    lower_pins = "| ".pad_start(pitch).repeat(row_count - 1 - row)
+    pile += "{strip}{lower_pins}  {design.cut_length(job, row)} mm\n"
+  }
+
+  "From the side, not to scale: ### clamp, === strip, | pin, o dot.\n"
+    + "{numbers.trim_end()}\n{surface}\n{pile}"
+}
+
 fn specimen(assessment: Assessment, extreme: Extreme) -> Specimen {
   Tolerances(assessment.job, assessment.design, extreme.row).specimen(extreme.case)
 }
@@ -156,6 +175,7 @@ pub fn describe(assessment: Assessment) -> Text {
     summary(assessment),
     checks(assessment),
     strips(assessment),
+    side_view(assessment.job, assessment.design),
     extreme_cases(assessment),
   ].join("\n")
 }

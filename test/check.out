@@ -29,6 +29,14 @@ Dot  Pile   Cut to  Clamp to pin  Level   Rise   Drop  Dot height    Holds
 6    right  64.000        57.000  5.727  0.507  1.084       0.641  56.9 mN
 8    right  66.500        59.500  8.373  0.507  1.180       0.656  56.2 mN
 
+From the side, not to scale: ### clamp, === strip, | pin, o dot.
+                       1,4   2,5   3,6   7,8
+------------------------o-----o-----o-----o-----
+###=====================|=    |     |     |   59.000 mm
+###===========================|=    |     |   61.500 mm
+###=================================|=    |   64.000 mm
+###=======================================|=  66.500 mm
+
 Tolerance case        Weakest  Most strained
 strips of        dots 7 and 8   dots 1 and 4
 upper ceramic           0.310          0.290  mm

@@ -30,6 +30,14 @@ Dot  Pile   Cut to  Clamp to pin  Level   Rise   Drop  Dot height    Holds
 6    right  56.500        49.500  5.554  0.511  1.097       0.603  51.1 mN
 8    right  59.000        52.000  8.132  0.511  1.209       0.612  50.4 mN
 
+From the side, not to scale: ### clamp, === strip, | pin, o dot.
+                       1,4   2,5   3,6   7,8
+------------------------o-----o-----o-----o-----
+###=====================|=    |     |     |   51.500 mm
+###===========================|=    |     |   54.000 mm
+###=================================|=    |   56.500 mm
+###=======================================|=  59.000 mm
+
 Tolerance case        Weakest  Most strained
 strips of        dots 7 and 8   dots 1 and 4
 upper ceramic           0.260          0.240  mm
