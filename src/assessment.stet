@@ -29,7 +29,7 @@ fn worse(measure: Measure, a: Extreme, b: Extreme) -> Extreme {
 }
 
 fn round_up(mm: F64) -> Distance {
-  micrometres = (mm * 1000.0).ceil().to_int(0) else panic("the job's ranges keep a travel finite")
+  micrometres = (mm * 1000.0).ceil().to_int(0) else panic("a travel is within a strip's length")
   Mm.units(micrometres)
 }
 

@@ -1,5 +1,5 @@
 import ./helpers { Notch, between, is_close, passing_design, sample_design, sample_job }
-import ./tolerance { Specimen }
+import ./job { Glue, Sheet }
 
 fn failures(assessment: Assessment) -> List<Text> {
   Measure.all.filter(measure => not assessment.meets(measure)).map(measure => "{measure.name}")
@@ -46,6 +46,20 @@ test "one bad case fails a design that's good in others" {
   design = Design { ..passing_design(job), ceramic_mm: 0.25 }
   expect assess_cases(job, design, [0, 1, 2]).passes()
   expect failures(assess(job, design)) == ["ceramic_strain"]
+}
+
+test "a strip that's far too limp for its pin fails, and its sag doesn't overflow" {
+  var job = sample_job()
+  job.pin.drag_mn = 1e6
+  job.glue = Glue { thickness_mm: 0, thickness_tolerance_mm: 0, modulus_gpa: 3.0 }
+  film = Sheet { ..job.shims[0], thickness_tolerance_mm: 0, modulus_gpa: 0.001 }
+  job.shims[0] = film
+  job.ceramics[1].sheet.value = film
+
+  design = Design { ..sample_design(job), ceramic_mm: 0.001, shim_mm: 0.001, length_mm: 1000 }
+  assessment = assess(job, design)
+  expect not assessment.meets(:dot_height)
+  expect assessment.rows[0].travel().drop <= 1001.401
 }
 
 test "each extreme names the row and the case that give it" {

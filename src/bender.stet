@@ -52,6 +52,10 @@ fn lift(job: Job, strip: Specimen, beam: Beam) -> Lift {
   }
 }
 
+// A strip's extreme is at its tip, or else at the clamp, which stays still. One that's too limp to
+// carry its pin hangs down by its own length, where beam theory would let it sag without limit.
+fn travel(at_tip: F64, length: F64) -> F64 { at_tip.clamp(0.0, length) }
+
 pub fn solve(job: Job, strip: Specimen) -> Behavior {
   raised_layers = layers(job, strip, upper_ceramic)
   lowered_layers = layers(job, strip, lower_ceramic)
@@ -81,8 +85,7 @@ pub fn solve(job: Job, strip: Specimen) -> Behavior {
     shim_strain: strains[shim],
     field: strip.value(:volts) / min(strip.value(:upper_ceramic), strip.value(:lower_ceramic)),
     volts: strip.value(:volts),
-    // The extremes are at the tip, or else at the clamp, which stays still.
-    rise: max(raised.deflection(tip, from_stop), 0.0),
-    drop: max(-lowered.deflection(tip, on_lowered), 0.0),
+    rise: travel(raised.deflection(tip, from_stop), tip),
+    drop: travel(-lowered.deflection(tip, on_lowered), tip),
   }
 }
