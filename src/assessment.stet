@@ -1,5 +1,4 @@
 // Tries a design in its tolerance cases, and decides whether it passes.
-import arrays
 import ./bender { Behavior, solve }
 import ./design { Design, Row, row_count }
 import ./job { Job, Mm }
@@ -37,15 +36,13 @@ pub fn RowSurvey.travel(self) -> Travel {
   Travel { rise: round_up(@rise.value), drop: round_up(@drop.value) }
 }
 
-fn RowSurvey.merged(self, other: RowSurvey) -> RowSurvey {
-  RowSurvey {
-    extremes: arrays.map(
-      Measure.all,
-      measure => worse(measure, @worst(measure), other.worst(measure)),
-    ),
-    rise: greater(@rise, other.rise),
-    drop: greater(@drop, other.drop),
+fn RowSurvey.merge(edit self, other: RowSurvey) {
+  for index, measure in Measure.all {
+    @extremes[index] = worse(measure, @extremes[index], other.extremes[index])
   }
+
+  @rise = greater(@rise, other.rise)
+  @drop = greater(@drop, other.drop)
 }
 
 // The requirements on one strip, written out apart from the tables in limits.stet.
@@ -94,12 +91,11 @@ fn survey_case(
   claim result.covers(travel_in(job, design, row, case))
 
   behavior = solve(job, tolerances.specimen(case))
+  var extremes = [Extreme { value: 0.0, row, case }; 7]
+  for index, measure in Measure.all { extremes[index].value = measure.value(behavior) }
+
   RowSurvey {
-    extremes: arrays.map(Measure.all, measure => Extreme {
-      value: measure.value(behavior),
-      row,
-      case,
-    }),
+    extremes,
     rise: Extreme { value: behavior.rise, row, case },
     drop: Extreme { value: behavior.drop, row, case },
   }
@@ -118,7 +114,7 @@ fn survey_row(job: Job, design: Design, row: Row, cases: [Case]) -> RowSurvey {
       == every case in cases[..at] { is_sound_in(job, design, row, case) }
     invariant every case in cases[..at] { survey.covers(travel_in(job, design, row, case)) }
 
-    survey = survey.merged(survey_case(job, design, tolerances, row, cases[at]))
+    survey.merge(survey_case(job, design, tolerances, row, cases[at]))
   }
 
   survey
@@ -133,9 +129,21 @@ pub type Assessment {
 
 // With only some of the cases, a design can look better than it is, but never worse.
 pub fn assess_cases(job: Job, design: Design, cases: [Case]) -> Assessment {
-  all_rows: [Row; row_count] = [0, 1, 2, 3]
-  rows = arrays.map(all_rows, row => survey_row(job, design, row, cases))
-  Assessment { job, design, rows, stack: Stack(job, design, arrays.map(rows, row => row.travel())) }
+  claim identical(result.job, job) and identical(result.design, design)
+  claim every row in 0..row_count {
+    result.rows[row].meets_all(job, design)
+      == every case in cases { is_sound_in(job, design, row, case) }
+  }
+
+  rows = [
+    survey_row(job, design, 0, cases),
+    survey_row(job, design, 1, cases),
+    survey_row(job, design, 2, cases),
+    survey_row(job, design, 3, cases),
+  ]
+
+  travels = [rows[0].travel(), rows[1].travel(), rows[2].travel(), rows[3].travel()]
+  Assessment { job, design, rows, stack: Stack(job, design, travels) }
 }
 
 pub fn assess(job: Job, design: Design) -> Assessment {
@@ -178,5 +186,11 @@ pub fn Assessment.fits(self, dimension: Dimension) -> Bool {
 }
 
 pub fn Assessment.passes(self) -> Bool {
+  claim result
+    == (@fits(:depth)
+      and @fits(:width)
+      and @fits(:height)
+      and every row in 0..row_count { @rows[row].meets_all(@job, @design) })
+
   Measure.all.all(measure => @meets(measure)) and Dimension.all.all(dimension => @fits(dimension))
 }

@@ -6,13 +6,16 @@ pub type Row = Int where 0 <= it < row_count
 
 pub const row_count = 4
 
+// The search may round a Length up by a cutting step, which is another Length.
+pub type FreeLength = Mm where 0.001 <= it <= 2000
+
 // All eight strips are cut from one laminate: ceramic, glue, shim, glue and ceramic.
 pub data Design {
   ceramic: read Ceramic,
   ceramic_mm: Length,
   shim: read Sheet,
   shim_mm: Length,
-  length_mm: Mm,  // from the clamp to the pin, on the shortest strips
+  length_mm: FreeLength,  // from the clamp to the pin, on the shortest strips
   volts: Volts,
 }
 

@@ -1,6 +1,6 @@
 // Finds the best design that the stock, the cutting step and the supply's settings allow.
 import ./assessment { Assessment, assess, assess_cases }
-import ./design { Design, row_count }
+import ./design { Design, FreeLength, row_count }
 import ./job { Job, Mm, Volts }
 import ./limits { Dimension, Measure }
 import ./tolerance { Case }
@@ -15,20 +15,20 @@ pub table Goal | label: Str {
 
 // The shortest length is listed even if it's too deep, so that there's always a design to report
 // on.
-fn lengths(job: Job) -> List<Mm> {
+fn lengths(job: Job) -> List<FreeLength> {
   cut = job.cut
   stagger = job.cell.dot_pitch_mm * (row_count - 1)
   longest =
     job.cell.max_depth_mm - cut.clamp_mm - stagger - cut.overhang_mm - cut.length_tolerance_mm * 2
   step = cut.length_step_mm.units
   first = job.min_length().units.round_up(step)
-  var found = List<Mm>()
+  var found = List<FreeLength>()
   for units in first..=max(first, longest.units) by step { found.push(Mm.units(units)) }
   found
 }
 
 // A design for each laminate that the stock can make, at one length and voltage.
-fn laminates(job: Job, length_mm: Mm, volts: Volts) -> List<Design> {
+fn laminates(job: Job, length_mm: FreeLength, volts: Volts) -> List<Design> {
   var designs = List<Design>()
   for ceramic in job.ceramics {
     for ceramic_mm in ceramic.sheet.value.thicknesses_mm {

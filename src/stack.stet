@@ -2,7 +2,6 @@
 //
 // Each column of dots has a pile of four strips, which stick out from one clamp. Each strip is a
 // dot pitch longer than the one above it, so that its pin can rise in front of their tips.
-import arrays
 import ./design { Design, Row, row_count }
 import ./job { Job, Length, Mm }
 
@@ -55,7 +54,7 @@ spec fn Space.fits_in(self, depth: Mm, width: Mm, height: Mm) -> Bool {
 }
 
 pub type Stack {
-  pub readonly strips: [Strip; 8],
+  pub readonly strips: List<Strip>,
   pub readonly clearance: Length,
   pub readonly depth: Mm,
   pub readonly width: Mm,  // with the gap before the next cell's strips
@@ -64,8 +63,8 @@ pub type Stack {
   // Each dot gets exactly one strip.
   claim every dot: Dot { @strips.count(strip => strip.dot == dot) == 1 }
   // Neither a strip nor its pin comes within the clearance of another strip.
-  claim every i in 0..8 {
-    every j in 0..8 {
+  claim every i in 0..@strips.size {
+    every j in 0..@strips.size {
       if i != j {
         @strips[i].sweep.clears(@strips[j].sweep, @clearance)
           and @strips[i].pin.clears(@strips[j].sweep, @clearance)
@@ -80,6 +79,8 @@ pub type Stack {
 
 // Places a dot's strip so that it can rise as far as `top`.
 fn place(job: Job, design: Design, dot: Dot, top: Mm, travel: Travel) -> Strip {
+  claim result.dot == dot and result.has_room(job, design, travel)
+
   cut = job.cut
   pin_centre = cut.clamp_mm + cut.length_tolerance_mm + design.reach(job, dot.row)
   tip = pin_centre + cut.overhang_mm + cut.length_tolerance_mm
@@ -121,7 +122,7 @@ pub fn Stack.new(job: Job, design: Design, travels: [Travel; row_count]) -> Stac
   height = fourth + swept_height(job, design, travels[3]) + gap
   tops: [Mm; row_count] = [gap, second, third, fourth]
 
-  strips = arrays.map(Dot.all, dot => place(job, design, dot, tops[dot.row], travels[dot.row]))
+  strips = Dot.all.map(dot => place(job, design, dot, tops[dot.row], travels[dot.row]))
   longest = strips[Int(Dot.eight)]
   depth = max(longest.sweep.along.to, longest.pin.along.to)
   Stack { strips, clearance: gap, depth, width: lane_pitch(job) * 2, height }
@@ -159,7 +160,7 @@ pub proof fn no_point_is_in_two_strips(
   across: Mm,
   down: Mm,
 ) {
-  require i < j < 8
+  require i < j < stack.strips.size
   claim not (stack.strips[i].sweep.holds(along, across, down)
     and stack.strips[j].sweep.holds(along, across, down))
 }

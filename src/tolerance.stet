@@ -1,5 +1,4 @@
 // The ways in which a strip, as built, can differ from its drawing.
-import arrays
 import ./design { Design, Row }
 import ./job { Job, Mm, Percent }
 
@@ -64,7 +63,9 @@ pub fn Specimen.value(self, factor: Factor) -> F64 { @values[Int(factor)] }
 pub data Tolerances { bands: [Band; factor_count] }
 
 pub fn Tolerances.new(job: Job, design: Design, row: Row) -> Tolerances {
-  Tolerances { bands: arrays.map(Factor.all, factor => band(job, design, row, factor)) }
+  var bands = [Band { low: 0.0, high: 0.0 }; factor_count]
+  for index, factor in Factor.all { bands[index] = band(job, design, row, factor) }
+  Tolerances { bands }
 }
 
 pub fn Tolerances.specimen(self, case: Case) -> Specimen {
