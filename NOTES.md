@@ -5,7 +5,10 @@
   arrangement: two ceramic layers glued to a shim, with the voltage across one layer at a time,
   along its poling. The upper layer raises the dot and the lower one drops it.
 - **What is a tolerance case?** The program puts each toleranced quantity at its low or high end, in
-  every combination. It doesn't try the values in between.
+  every combination. It doesn't try the values in between, where a strain or a dot's height can be
+  slightly worse.
+- **May rows use different laminates?** The program cuts all eight strips from one, which is cheaper
+  to make. They stand in two piles of four on one clamp, each a dot pitch longer than the one above.
 - **Which passing design is best?** The display has to be affordable and the spec gives no prices,
   so by default it's the one that uses the least ceramic.
 
@@ -20,3 +23,15 @@
 5. A design passes only if its stack fits in the space behind the cell.
 6. The search never recommends a design that fails, and never misses a better one that passes.
 7. A dot never rises past its end stop, and the forces on its pin balance.
+
+## Other rules
+- A lowered dot has to be at or below the surface, with no finger pushing it.
+- Strain is the worst with the dot raised or lowered, from untouched to pressed flat. It leaves out the
+  ceramic's own piezoelectric strain, and one limit covers tension and compression.
+- A value that's exactly on its limit passes. Worst figures are printed rounded toward the bad side.
+- A strip's room to rise counts on the end stop, so strips mustn't be driven without their pins.
+- The stack's height includes a clearance above and below, and its width one before the next cell.
+- Ties in the search go to less ceramic, then fewer volts, then a lower stack.
+- The nearest miss breaks the fewest limits, and of those, breaks them by the least in proportion.
+- `check` only takes stocked thicknesses, but its length and voltage needn't be on the job's steps.
+- A job is refused if, whatever the design, a pin would hit another strip or not stand on its own.
