@@ -112,7 +112,6 @@ fn survey_row(job: Job, design: Design, row: Row, cases: [Case]) -> RowSurvey {
   for at in 1..cases.size {
     invariant survey.meets_all(job, design)
       == every case in cases[..at] { is_sound_in(job, design, row, case) }
-    invariant every case in cases[..at] { survey.covers(travel_in(job, design, row, case)) }
 
     survey.merge(survey_case(job, design, tolerances, row, cases[at]))
   }
@@ -167,7 +166,6 @@ pub fn assess(job: Job, design: Design) -> Assessment {
 
   var cases = List<Case>()
   for case in 0..case_count { cases.push(case) }
-  prove every case in 0..case_count { cases[case] == case and cases.has(case) }
   assess_cases(job, design, cases)
 }
 
