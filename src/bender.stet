@@ -52,9 +52,9 @@ fn lift(job: Job, strip: Specimen, beam: Beam) -> Lift {
   }
 }
 
-// A strip's extreme is at its tip, or else at the clamp, which stays still. One that's too limp to
-// carry its pin hangs down by its own length, where beam theory would let it sag without limit.
-fn travel(at_tip: F64, length: F64) -> F64 { at_tip.clamp(0.0, length) }
+// The clamp stays still, so a travel is never negative. A strip that's too limp to carry its pin
+// hangs down by its own length, where beam theory would let it sag without limit.
+fn travel(moved: F64, length: F64) -> F64 { moved.clamp(0.0, length) }
 
 pub fn solve(job: Job, strip: Specimen) -> Behavior {
   raised_layers = layers(job, strip, upper_ceramic)
@@ -86,6 +86,6 @@ pub fn solve(job: Job, strip: Specimen) -> Behavior {
     field: strip.value(:volts) / min(strip.value(:upper_ceramic), strip.value(:lower_ceramic)),
     volts: strip.value(:volts),
     rise: travel(raised.deflection(tip, from_stop), tip),
-    drop: travel(-lowered.deflection(tip, on_lowered), tip),
+    drop: travel(max(lowered.sag(tip, on_lowered), raised.sag(tip, on_raised)), tip),
   }
 }

@@ -1,10 +1,10 @@
 // Compares `solve` with a slow model that uses no neutral axis and no beam formula. The model
 // balances the stresses in each cross-section, adds up the curvature along the strip, and finds
 // each contact by bisection.
-import ./design { Design }
-import ./helpers { Notch, between, sample_design, sample_job }
+import ./design { Design, Row }
+import ./helpers { Notch, Workshop, between, sample_design, sample_job }
 import ./job { Mm }
-import ./tolerance { Case, Tolerances }
+import ./tolerance { Case, Tolerances, case_count }
 
 // In SI units, so that the model shares no conversion with the code.
 data Ply { bottom: F64, top: F64, modulus: F64, free: F64 }
@@ -49,12 +49,15 @@ fn Model.section(self, x: F64, newtons: F64) -> (F64, F64) {
   ((d * force - b * moment) / (a * d - b * b), (b * force - a * moment) / (a * d - b * b))
 }
 
+// Simpson's rule, on each side of the pin, since the curvature has a kink there.
 fn Model.deflection(self, x: F64, newtons: F64) -> F64 {
-  step = x / 200.0
   var total = 0.0
-  for slice in 0..200 {
-    middle = (F64(slice) + 0.5) * step
-    total += @section(middle, newtons).1 * (x - middle) * step
+  for (from, to) in [(0.0, min(x, @reach)), (min(x, @reach), x)] {
+    for along in 0..=20 {
+      at = between(from, to, along)
+      weight = if along is 0 | 20 { 1.0 } else if along % 2 == 1 { 4.0 } else { 2.0 }
+      total += weight * @section(at, newtons).1 * (x - at) * (to - from) / 60.0
+    }
   }
 
   total
@@ -65,8 +68,8 @@ fn Model.dot_height(self, newtons: F64) -> F64 { @rest + @deflection(@reach, new
 // The load at which the pin stops rising, given whether it's still pushed back at a height and
 // load.
 fn Model.balance(self, is_pushed_back: fn(F64, F64) -> Bool) -> F64 {
-  var low = 0.0, high = 10.0
-  for _ in 0..30 {
+  var low = 0.0, high = 1000.0
+  for _ in 0..50 {
     middle = (low + high) / 2.0
     if is_pushed_back(@dot_height(middle), middle) { low = middle } else { high = middle }
   }
@@ -95,75 +98,121 @@ fn Model.peak_microstrain(self, index: Size, drag: F64) -> F64 {
   peak * 1e6
 }
 
-data Draw { ceramic: Notch, shim: Notch, length: Notch, volts: Notch, press: Notch, case: Case }
-
-fn Draw.build(self) -> (Job, Specimen) {
-  var job = sample_job()
-  job.finger.press_mn = between(0.0, 200.0, @press)
-  design = Design {
-    ..sample_design(job),
-    ceramic_mm: Mm.units(100 + 15 * @ceramic),
-    shim_mm: Mm.units(20 + 15 * @shim),
-    length_mm: Mm(60 - 2 * @length),
-    volts: 300 - 12 * @volts,
-  }
-
-  strip = Tolerances(job, design, 0).specimen(@case)
-  (job, strip)
-}
-
-test "heights and forces match the slow model" (draw: Draw) {
-  (job, strip) = draw.build()
+fn check_heights_and_forces(job: Job, strip: Specimen) {
   solved = solve(job, strip)
   up = Model(job, strip, true)
 
-  press = job.finger.press_mn / 1e3
+  (drag, press) = (job.pin.drag_mn / 1e3, job.finger.press_mn / 1e3)
   reading = up.balance((height, newtons) => {
     height > strip.value(:stop_height) / 1e3
-      or newtons < 0.003 + min(200.0 * max(height, 0.0), press)
+      or newtons < drag + min(job.finger.stiffness_mn_per_mm * max(height, 0.0), press)
   })
 
-  holding = max(up.balance((height, _) => height > 0.0005) - 0.003, 0.0)
+  readable = F64(job.reading.min_height_mm)
+  at_readable = up.balance((height, _) => min(height * 1e3, strip.value(:stop_height)) >= readable)
   expect (solved.dot_height - up.dot_height(reading) * 1e3).abs() < 1e-4
-  expect (solved.holding_force - holding * 1e3).abs() < 0.01
+  expect (solved.holding_force - max(at_readable - drag, 0.0) * 1e3).abs() < 0.01
   expect (solved.lowered_height - Model(job, strip, false).dot_height(0.0) * 1e3).abs() < 1e-4
 }
 
-test "strains match the slow model" (draw: Draw) {
-  (job, strip) = draw.build()
+fn check_strains(job: Job, strip: Specimen) {
   solved = solve(job, strip)
+  drag = job.pin.drag_mn / 1e3
   var in_ceramic = 0.0, in_shim = 0.0
   for is_raised in [true, false] {
     model = Model(job, strip, is_raised)
     for ply in [0, 4] {
-      in_ceramic = max(in_ceramic, model.peak_microstrain(ply, 0.003))
+      in_ceramic = max(in_ceramic, model.peak_microstrain(ply, drag))
     }
 
-    in_shim = max(in_shim, model.peak_microstrain(2, 0.003))
+    in_shim = max(in_shim, model.peak_microstrain(2, drag))
   }
 
   expect (solved.ceramic_strain - in_ceramic).abs() < 0.05
   expect (solved.shim_strain - in_shim).abs() < 0.05
 }
 
-test "the rise and the drop are the extremes of every shape that the strip takes" (draw: Draw) {
-  (job, strip) = draw.build()
+// The greatest value from 0 to `end`, found on finer and finer grids.
+fn greatest(end: F64, value_at: fn(F64) -> F64) -> F64 {
+  var from = 0.0, to = end, best = 0.0
+  for _ in 0..3 {
+    for along in 0..=20 {
+      at = between(from, to, along)
+      if value_at(at) > value_at(best) { best = at }
+    }
+
+    step = (to - from) / 20.0
+    from = max(best - step, 0.0)
+    to = min(best + step, end)
+  }
+
+  value_at(best)
+}
+
+// The rise and the drop are the extremes of every shape that the strip takes.
+fn check_travel(job: Job, strip: Specimen) {
   solved = solve(job, strip)
-  var highest = 0.0, lowest = 0.0
+  tip = (strip.value(:reach) + F64(job.cut.overhang_mm) + F64(job.cut.length_tolerance_mm)) / 1e3
+  var rise = 0.0, drop = 0.0
   for is_raised in [true, false] {
     model = Model(job, strip, is_raised)
     from_stop = model.balance((height, _) => height > strip.value(:stop_height) / 1e3)
-    for newtons in model.loads(0.003) {
-      for along in 0..=20 {
-        moved = model.deflection(between(0.0, model.reach + 0.0012, along), max(newtons, from_stop))
-        highest = max(highest, moved)
-        lowest = min(lowest, moved)
-      }
+    for newtons in model.loads(job.pin.drag_mn / 1e3) {
+      rise = max(rise, greatest(tip, x => model.deflection(x, max(newtons, from_stop))))
+      drop = max(drop, greatest(tip, x => -model.deflection(x, max(newtons, from_stop))))
     }
   }
 
-  expect (solved.rise - highest * 1e3).abs() < 1e-4
-  expect (solved.drop + lowest * 1e3).abs() < 1e-4
+  // No part of a strip can get further from the clamp than the strip is long.
+  expect (solved.rise - min(rise, tip) * 1e3).abs() < 1e-4
+  expect (solved.drop - min(drop, tip) * 1e3).abs() < 1e-4
+}
+
+fn check_against_model(job: Job, design: Design, row: Row, case: Case) {
+  strip = Tolerances(job, design, row).specimen(case)
+  check_heights_and_forces(job, strip)
+  check_strains(job, strip)
+  check_travel(job, strip)
+}
+
+data Draw { ceramic: Notch, shim: Notch, length: Notch, volts: Notch, press: Notch, case: Case }
+
+test "strips of the sample's materials match the slow model" (draw: Draw) {
+  var job = sample_job()
+  job.finger.press_mn = between(0.0, 200.0, draw.press)
+  design = Design {
+    ..sample_design(job),
+    ceramic_mm: Mm.units(100 + 15 * draw.ceramic),
+    shim_mm: Mm.units(20 + 15 * draw.shim),
+    length_mm: Mm(60 - 2 * draw.length),
+    volts: 300 - 12 * draw.volts,
+  }
+
+  check_against_model(job, design, 0, draw.case)
+}
+
+test "strips of any job and row match the slow model" (workshop: Workshop, row: Row, case: Case) {
+  job = workshop.job()
+  check_against_model(job, workshop.design(job), row, case)
+}
+
+test "a sunken rest height, a heavy pin and a soft shim match the slow model" {
+  var job = sample_job()
+  job.pin.rest_height_mm = each(Mm(0.35), 0, -0.3, -3)
+  job.pin.drag_mn = each(0.0, 3.0, 400.0)
+  job.shims[0].modulus_gpa = each(105.0, 0.01)
+  check_against_model(job, sample_design(job), each(0, 3), each(0, case_count - 1))
+}
+
+test "a lopsided strip that's pressed flat sags lowest between its clamp and its pin" {
+  var job = sample_job()
+  job.ceramics[1].sheet.value.thickness_tolerance_mm = 0.14
+  job.shims[0].modulus_gpa = 1.0
+  job.pin.rest_height_mm = 0.25
+  job.pin.drag_mn = 0.0
+  only_lower_thick = 16
+  design = Design { ..sample_design(job), ceramic_mm: 0.15 }
+  check_against_model(job, design, 0, only_lower_thick)
 }
 
 test "the field is that of the thinner ceramic" {

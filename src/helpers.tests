@@ -1,6 +1,7 @@
 // Helpers that several modules' tests share.
+import format
 import ./design { Design }
-import ./job { Job, parse_job }
+import ./job { Ceramic, Cut, Finger, Glue, Job, Mm, Pin, Reading, Sheet, parse_job }
 
 pub const sample_text: Str = embed "../examples/library.json"
 
@@ -31,4 +32,127 @@ pub fn sample_design(job: Job) -> Design {
 // The sample design is strained too far. A longer, stiffer one isn't.
 pub fn passing_design(job: Job) -> Design {
   Design { ..sample_design(job), ceramic_mm: 0.3, shim_mm: 0.2, length_mm: 52 }
+}
+
+// For a quantity whose range covers several powers of ten.
+fn scaled(low: F64, high: F64, notch: Notch) -> F64 {
+  low * (high / low).pow(between(0.0, 1.0, notch))
+}
+
+// Generated tolerances. Each notch is 4.5% of the thickness or modulus, and less of the others.
+pub data Slack {
+  ceramic: Notch = 0,
+  shim: Notch = 0,
+  glue: Notch = 0,
+  ceramic_modulus: Notch = 0,
+  shim_modulus: Notch = 0,
+  d31: Notch = 0,
+  volts: Notch = 0,
+  width: Notch = 0,
+  length: Notch = 0,
+  rest: Notch = 0,
+  stop: Notch = 0,
+}
+
+// A generated job and design, which share none of the sample's materials, pin or finger.
+pub data Workshop {
+  ceramic: Notch,
+  shim: Notch,
+  glue: Notch,
+  ceramic_modulus: Notch,
+  shim_modulus: Notch,
+  glue_modulus: Notch,
+  d31: Notch,
+  volts: Notch,
+  width: Notch,
+  length: Notch,
+  overhang: Notch,
+  drag: Notch,
+  rest: Notch,
+  stop: Notch,
+  skin: Notch,
+  press: Notch,
+  min_height: Notch,
+  slack: Slack,
+}
+
+fn sheet(thickness: Mm, slack: Notch, modulus_gpa: F64, modulus_slack: Notch) -> Sheet {
+  Sheet {
+    name: "drawn",
+    thicknesses_mm: [thickness],
+    thickness_tolerance_mm: Mm.units(thickness.units * slack * 9 / 200),
+    modulus_gpa,
+    modulus_tolerance_percent: between(0.0, 90.0, modulus_slack),
+    max_microstrain: 600.0,
+  }
+}
+
+pub fn Workshop.job(self) -> Job {
+  var job = sample_job()
+  job.ceramics = [
+    Ceramic {
+      sheet: format.Flat(
+        sheet(
+          Mm.units(100 + 20 * @ceramic),
+          @slack.ceramic,
+          between(30.0, 130.0, @ceramic_modulus),
+          @slack.ceramic_modulus,
+        )
+      ),
+      d31_pm_per_v: between(600.0, 100.0, @d31),
+      d31_tolerance_percent: between(0.0, 50.0, @slack.d31),
+      max_field_v_per_mm: 1500.0,
+    },
+  ]
+
+  // From rubber to steel.
+  shim_gpa = scaled(0.01, 210.0, @shim_modulus)
+  job.shims = [sheet(Mm.units(20 + 25 * @shim), @slack.shim, shim_gpa, @slack.shim_modulus)]
+  job.glue = Glue {
+    thickness_mm: Mm.units(3 * @glue),
+    thickness_tolerance_mm: Mm.units(3 * @glue * @slack.glue / 20),
+    modulus_gpa: scaled(0.1, 20.0, @glue_modulus),
+  }
+
+  job.supply.tolerance_percent = between(0.0, 30.0, @slack.volts)
+  job.cut = Cut {
+    ..job.cut,
+    width_mm: Mm.units(2400 + 100 * @width),
+    width_tolerance_mm: Mm.units(25 * @slack.width),
+    length_tolerance_mm: Mm.units(20 * @slack.length),
+    overhang_mm: Mm.units(400 + 40 * @overhang),
+  }
+
+  job.pin = Pin {
+    ..job.pin,
+    drag_mn: scaled(1.0, 501.0, @drag) - 1.0,
+    rest_height_mm: Mm.units(400 - 50 * @rest),
+    rest_tolerance_mm: Mm.units(5 * @slack.rest),
+    stop_height_mm: Mm.units(600 + 50 * @stop),
+    stop_tolerance_mm: Mm.units(5 * @slack.stop),
+  }
+
+  job.finger = Finger {
+    stiffness_mn_per_mm: scaled(10.0, 5000.0, @skin),
+    press_mn: between(0.0, 200.0, @press),
+  }
+
+  job.reading = Reading { ..job.reading, min_height_mm: Mm.units(100 + 35 * @min_height) }
+  job
+}
+
+// The first laminate in the job's stock.
+pub fn first_design(job: Job, length_mm: Mm, volts: Int) -> Design {
+  Design {
+    ceramic: job.ceramics[0],
+    ceramic_mm: job.ceramics[0].sheet.value.thicknesses_mm[0],
+    shim: job.shims[0],
+    shim_mm: job.shims[0].thicknesses_mm[0],
+    length_mm,
+    volts,
+  }
+}
+
+pub fn Workshop.design(self, job: Job) -> Design {
+  first_design(job, Mm(70 - 3 * @length), 400 - 19 * @volts)
 }

@@ -62,6 +62,15 @@ pub fn Beam.deflection(self, at: F64, load: Load) -> F64 {
   @free_deflection(at) - load.force * near * near * (3.0 * far - near) / (6.0 * @rigidity)
 }
 
+// How far the beam's lowest point is below straight. A beam that curls up against its load can be
+// lowest on the way to the load, where it turns level.
+pub fn Beam.sag(self, tip: F64, load: Load) -> F64 {
+  curling_moment = @curvature * @rigidity
+  if curling_moment >= load.force * load.at { return 0.0 }
+  level_at = 2.0 * (load.at - curling_moment / load.force)
+  -@deflection(if level_at < load.at { level_at } else { tip }, load)
+}
+
 // The largest strain anywhere in one layer, in tension or compression. It leaves out the layer's
 // free strain, which carries no stress.
 pub fn Beam.peak_strain(self, index: Size, load: Load) -> F64 {
