@@ -164,6 +164,12 @@ pub fn assess(job: Job, design: Design) -> Assessment {
     every case in 0..case_count { result.rows[row].covers(travel_in(job, design, row, case)) }
   }
 
+  // Each pin has room under its dot, and stands on its own strip.
+  claim result.stack.clearance == job.cell.clearance_mm
+  claim every strip in result.stack.strips {
+    strip.has_room_for_pin(job, design) and strip.is_under_pin(job, design)
+  }
+
   var cases = List<Case>()
   for case in 0..case_count { cases.push(case) }
   assess_cases(job, design, cases)

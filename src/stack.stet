@@ -71,6 +71,10 @@ pub type Stack {
       }
     }
   }
+  // No strip comes within the clearance of the ceiling or the floor.
+  claim every strip in @strips {
+    @clearance <= strip.sweep.down.from and strip.sweep.down.to + @clearance <= @height
+  }
   // The stack's size covers every strip and pin.
   claim every strip in @strips {
     strip.sweep.fits_in(@depth, @width - @clearance, @height)
@@ -114,6 +118,8 @@ pub fn Stack.new(job: Job, design: Design, travels: [Travel; row_count]) -> Stac
 
   // Each strip has room for its largest size and all of its travel.
   claim every strip in result.strips { strip.has_room(job, design, travels[strip.dot.row]) }
+  claim every strip in result.strips { strip.has_room_for_pin(job, design) }
+  claim every strip in result.strips { strip.is_under_pin(job, design) }
 
   gap = job.cell.clearance_mm
   second = gap + swept_height(job, design, travels[0]) + gap
@@ -139,10 +145,54 @@ pub spec fn Strip.has_room(self, job: Job, design: Design, travel: Travel) -> Bo
     + (job.glue.thickness_mm + job.glue.thickness_tolerance_mm) * 2
     + design.shim_mm
     + design.shim.thickness_tolerance_mm
-  @sweep.along.to - @sweep.along.from == longest
+  @sweep.along.from == 0
+    and @sweep.along.to == longest
     and @sweep.across.to - @sweep.across.from == cut.width_mm + cut.width_tolerance_mm
     and @sweep.down.from == @level - travel.rise
     and @sweep.down.to == @level + thickest + travel.drop
+}
+
+// A place seen from above. It's in half micrometres, so that the middle of any span is whole.
+spec data Spot { along: Int, across: Int }
+
+// Where a dot and its pin's centre are. The dots make a grid at the dot pitch, whose two columns
+// lie evenly about the middle of the gap between the piles.
+spec fn Dot.centre(self, job: Job, design: Design) -> Spot {
+  (cut, pitch) = (job.cut, job.cell.dot_pitch_mm.units)
+  first_row = (cut.clamp_mm + cut.length_tolerance_mm + design.length_mm).units
+  middle = ((cut.width_mm + cut.width_tolerance_mm) * 2 + job.cell.clearance_mm).units
+  Spot {
+    along: 2 * (first_row + pitch * @row),
+    across: if @column is :left { middle - pitch } else { middle + pitch },
+  }
+}
+
+// Whether something this thick lies within the span, if its centre is in half micrometres.
+spec fn Span.surrounds(self, centre: Int, thickness: Mm) -> Bool {
+  2 * @from.units <= centre - thickness.units and centre + thickness.units <= 2 * @to.units
+}
+
+// The pin's space holds the whole pin, under its dot, from the ceiling to its strip at its lowest.
+pub spec fn Strip.has_room_for_pin(self, job: Job, design: Design) -> Bool {
+  centre = @dot.centre(job, design)
+  @pin.along.surrounds(centre.along, job.pin.diameter_mm)
+    and @pin.across.surrounds(centre.across, job.pin.diameter_mm)
+    and @pin.down.from == 0
+    and @pin.down.to >= @sweep.down.to
+}
+
+// The pin's centre is over the strip at its shortest, and all its width is over the strip at its
+// narrowest. A narrow strip is set against the gap between the piles.
+pub spec fn Strip.is_under_pin(self, job: Job, design: Design) -> Bool {
+  centre = @dot.centre(job, design)
+  (short_by, narrow_by) = (job.cut.length_tolerance_mm * 2, job.cut.width_tolerance_mm * 2)
+  shortest = Span { from: @sweep.along.from + short_by, to: @sweep.along.to - short_by }
+  narrowest = match @dot.column {
+    :left => Span { ..@sweep.across, from: @sweep.across.from + narrow_by }
+    :right => Span { ..@sweep.across, to: @sweep.across.to - narrow_by }
+  }
+
+  shortest.surrounds(centre.along, 0) and narrowest.surrounds(centre.across, job.pin.diameter_mm)
 }
 
 spec fn Space.holds(self, along: Mm, across: Mm, down: Mm) -> Bool {
@@ -163,4 +213,29 @@ pub proof fn no_point_is_in_two_strips(
   require i < j < stack.strips.size
   claim not (stack.strips[i].sweep.holds(along, across, down)
     and stack.strips[j].sweep.holds(along, across, down))
+}
+
+// The harm that the pins' spaces are there to prevent, stated without them. Wherever a point of one
+// dot's strip may be, it's further from another dot's centre than that pin's radius, or else below
+// anywhere that the pin can reach.
+pub proof fn no_pin_runs_through_a_strip(
+  job: Job,
+  design: Design,
+  travels: [Travel; row_count],
+  i: Size,
+  j: Size,
+  along: Mm,
+  across: Mm,
+  down: Mm,
+) {
+  require design.length_mm >= job.min_length(), i != j, i < 8, j < 8
+
+  claim if Stack(job, design, travels) returns stack {
+    centre = stack.strips[i].dot.centre(job, design)
+    if stack.strips[j].sweep.holds(along, across, down) {
+      (2 * along.units - centre.along).abs() > job.pin.diameter_mm.units
+        or (2 * across.units - centre.across).abs() > job.pin.diameter_mm.units
+        or down > stack.strips[i].sweep.down.to
+    }
+  }
 }
