@@ -6,6 +6,9 @@ import ./limits { Dimension, Measure }
 import ./stack { Distance, Stack, Travel }
 import ./tolerance { Case, Tolerances, case_count }
 
+// A FreeLength, three dot pitches, an overhang and two length tolerances, each at its largest.
+const max_strip_length: Mm = 8000
+
 // The worst value of a measure, and where it occurs.
 pub data Extreme { value: F64, row: Row, case: Case }
 
@@ -27,12 +30,19 @@ fn worse(measure: Measure, a: Extreme, b: Extreme) -> Extreme {
   if measure.is_minimum { lesser(a, b) } else { greater(a, b) }
 }
 
+// The multiplication can round either way, so `ceil` alone could come out short.
 fn round_up(mm: F64) -> Distance {
-  micrometres = (mm * 1000.0).ceil().to_int(0) else panic("a travel is within a strip's length")
-  Mm.units(micrometres)
+  claim F64(result - 0.001) < mm <= F64(result)
+
+  micrometres = (mm * 1000.0).round().to_int(0, max_strip_length.units)
+    else panic("a travel is within a strip's length")
+  nearest = Mm.units(micrometres)
+  if F64(nearest) >= mm { nearest } else { nearest + 0.001 }
 }
 
-pub fn RowSurvey.travel(self) -> Travel {
+fn RowSurvey.travel(self) -> Travel {
+  claim F64(result.rise) >= @rise.value and F64(result.drop) >= @drop.value
+
   Travel { rise: round_up(@rise.value), drop: round_up(@drop.value) }
 }
 
@@ -76,6 +86,11 @@ spec fn travel_in(job: Job, design: Design, row: Row, case: Case) -> (F64, F64) 
 spec fn RowSurvey.covers(self, travel: (F64, F64)) -> Bool {
   (@rise.value.is_nan() or travel.0 <= @rise.value)
     and (@drop.value.is_nan() or travel.1 <= @drop.value)
+}
+
+// Whether a travel in whole micrometres is at least the solved one.
+spec fn allows(room: Travel, travel: (F64, F64)) -> Bool {
+  travel.0 <= F64(room.rise) and travel.1 <= F64(room.drop)
 }
 
 fn survey_case(
@@ -123,8 +138,13 @@ pub type Assessment {
   pub readonly job: read Job,
   pub readonly design: Design,
   pub readonly rows: [RowSurvey; row_count],
+  pub readonly travels: [Travel; row_count],
   pub readonly stack: Stack,
 }
+  // Rounding a travel to micrometres never shortens it.
+  claim every row in 0..row_count {
+    allows(@travels[row], (@rows[row].rise.value, @rows[row].drop.value))
+  }
 
 // With only some of the cases, a design can look better than it is, but never worse.
 pub fn assess_cases(job: Job, design: Design, cases: [Case]) -> Assessment {
@@ -132,6 +152,10 @@ pub fn assess_cases(job: Job, design: Design, cases: [Case]) -> Assessment {
   claim every row in 0..row_count {
     result.rows[row].meets_all(job, design)
       == every case in cases { is_sound_in(job, design, row, case) }
+  }
+
+  claim every row in 0..row_count {
+    every case in cases { result.rows[row].covers(travel_in(job, design, row, case)) }
   }
 
   rows = [
@@ -142,7 +166,7 @@ pub fn assess_cases(job: Job, design: Design, cases: [Case]) -> Assessment {
   ]
 
   travels = [rows[0].travel(), rows[1].travel(), rows[2].travel(), rows[3].travel()]
-  Assessment { job, design, rows, stack: Stack(job, design, travels) }
+  Assessment { job, design, rows, travels, stack: Stack(job, design, travels) }
 }
 
 pub fn assess(job: Job, design: Design) -> Assessment {
@@ -157,11 +181,13 @@ pub fn assess(job: Job, design: Design) -> Assessment {
 
   // Each strip has room for its travel in every case.
   claim every strip in result.stack.strips {
-    strip.has_room(job, design, result.rows[strip.dot.row].travel())
+    strip.has_room(job, design, result.travels[strip.dot.row])
   }
 
   claim every row in 0..row_count {
-    every case in 0..case_count { result.rows[row].covers(travel_in(job, design, row, case)) }
+    every case in 0..case_count {
+      allows(result.travels[row], travel_in(job, design, row, case))
+    }
   }
 
   // Each pin has room under its dot, and stands on its own strip.

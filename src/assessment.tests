@@ -59,7 +59,7 @@ test "a strip that's far too limp for its pin fails, and its sag doesn't overflo
   design = Design { ..sample_design(job), ceramic_mm: 0.001, shim_mm: 0.001, length_mm: 1000 }
   assessment = assess(job, design)
   expect not assessment.meets(:dot_height)
-  expect assessment.rows[0].travel().drop <= 1001.401
+  expect assessment.travels[0].drop <= 1001.401
 }
 
 test "each extreme names the row and the case that give it" {
@@ -122,4 +122,10 @@ test "the worst cases stand for the values between them" (
 test "a strain that peaks, and a dot height that dips, between two corners" {
   check_between_cases(1, 19, 0, 2, false)
   check_between_cases(4, 1, 0, 4, false)
+}
+
+test "a travel is rounded up to a micrometre, unless it's a whole number of them" {
+  expect round_up(0.0) == 0 and round_up(0.0001) == 0.001
+  expect round_up(0.043.nextafter(1.0)) == 0.044  // Times 1000, this is exactly 43.
+  expect round_up(2.007) == 2.007                 // Times 1000, this is more than 2007.
 }

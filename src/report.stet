@@ -103,8 +103,8 @@ fn strips(assessment: Assessment) -> Text {
       "{assessment.design.cut_length(assessment.job, strip.dot.row)}",
       "{assessment.design.reach(assessment.job, strip.dot.row)}",
       "{strip.level}",
-      "{survey.travel().rise}",
-      "{survey.travel().drop}",
+      "{assessment.travels[strip.dot.row].rise}",
+      "{assessment.travels[strip.dot.row].drop}",
       figure(:dot_height, survey.worst(:dot_height).value),
       "{figure(:holding_force, survey.worst(:holding_force).value)} mN",
     ])
