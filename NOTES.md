@@ -32,6 +32,8 @@
 - A strip's room to rise counts on the end stop, so strips mustn't be driven without their pins.
 - The stack's height includes a clearance above and below, and its width one before the next cell.
 - Ties in the search go to less ceramic, then fewer volts, then a lower stack.
-- The nearest miss breaks the fewest limits, and of those, breaks them by the least in proportion.
+- The search keeps to lengths that fit the cell's depth, or to the shortest if none does. Among those
+  designs, the nearest miss breaks the fewest limits, and of those, breaks them by the least in
+  proportion. So `check` may find a longer design that breaks fewer.
 - `check` only takes stocked thicknesses, but its length and voltage needn't be on the job's steps.
 - A job is refused if, whatever the design, a pin would hit another strip or not stand on its own.

@@ -91,3 +91,23 @@ test "design says what's in the way when nothing passes" with scenarios {
     )
   })
 }
+
+test "the nearest miss fits the depth, though a deeper design breaks fewer limits" with scenarios {
+  with_tool(() => {
+    // With this step, 30 mm is the last length that fits, and the next is 45 mm.
+    shallow = sample_text.replace(`"max_depth_mm": 70`, `"max_depth_mm": 45`)
+    write_file("job", shallow.replace(`"length_step_mm": 0.5`, `"length_step_mm": 15`))
+    nearest = run_command("design job")
+    expect nearest.exit_code == 1
+    expect nearest.stdout.lines()[1] == "FAIL: holding force, ceramic strain."
+    expect nearest.stdout.contains("Length   30.000 mm")
+
+    for deeper in [
+      "--ceramic-mm 0.3 --shim glass-epoxy --shim-mm 0.1 --length-mm 43 --volts 290",
+      "--ceramic-mm 0.25 --shim glass-epoxy --shim-mm 0.2 --length-mm 45 --volts 260",
+    ] {
+      expect run_command("check job --ceramic PZT-5H {deeper}").stdout.lines()[0]
+        == "FAIL: stack depth."
+    }
+  })
+}

@@ -3,6 +3,7 @@ import ./assessment { Assessment, assess, assess_cases }
 import ./design { Design, FreeLength, row_count }
 import ./job { Job, Mm, Volts }
 import ./limits { Dimension, Measure }
+import ./stack { extra_depth }
 import ./tolerance { Case }
 
 // What the best design has the least of.
@@ -13,14 +14,32 @@ pub table Goal | label: Str {
   volts        | "voltage"
 }
 
-// The shortest length is listed even if it's too deep, so that there's always a design to report
-// on.
+// Whether the strips can be cut to this length, and their pins then clear the clamp.
+spec fn can_cut(job: Job, length: Mm) -> Bool {
+  length >= job.min_length() and length.units % job.cut.length_step_mm.units == 0
+}
+
+spec fn is_shallow(job: Job, length: Mm) -> Bool {
+  length + extra_depth(job) <= job.cell.max_depth_mm
+}
+
+// The lengths that fit the cell's depth. If none does, the shortest is listed, so that there's
+// always a design to report on.
 fn lengths(job: Job) -> List<FreeLength> {
-  cut = job.cut
-  stagger = job.cell.dot_pitch_mm * (row_count - 1)
-  longest =
-    job.cell.max_depth_mm - cut.clamp_mm - stagger - cut.overhang_mm - cut.length_tolerance_mm * 2
-  step = cut.length_step_mm.units
+  claim result.size > 0
+  claim every length in result { can_cut(job, length) }
+  claim every length: FreeLength {
+    if can_cut(job, length) and is_shallow(job, length) { result.has(length) }
+  }
+
+  claim every length in result {
+    is_shallow(job, length) or every other: FreeLength {
+      if can_cut(job, other) { length <= other }
+    }
+  }
+
+  longest = job.cell.max_depth_mm - extra_depth(job)
+  step = job.cut.length_step_mm.units
   first = job.min_length().units.round_up(step)
   var found = List<FreeLength>()
   for units in first..=max(first, longest.units) by step { found.push(Mm.units(units)) }
@@ -106,7 +125,8 @@ fn deciding_cases(assessment: Assessment) -> List<Case> {
   cases
 }
 
-// Returns the best design that passes or, if none does, the one that comes nearest.
+// Returns the best design that passes or, if none does, the one that comes nearest among the
+// lengths that fit.
 //
 // Designs tend to have the same worst cases. So each is first tried in those of the last one that
 // was fully assessed. More cases can only make its rank worse, so if it already loses, it's

@@ -111,10 +111,20 @@ fn swept_height(job: Job, design: Design, travel: Travel) -> Mm {
   travel.rise + design.thickness(job) + design.thickness_tolerance(job) + travel.drop
 }
 
+// What a stack's depth adds to its shortest strips' length. It ends at the longest strips' tips, or
+// at their pins if those stand out further.
+pub fn extra_depth(job: Job) -> Mm {
+  cut = job.cut
+  stagger = job.cell.dot_pitch_mm * (row_count - 1)
+  past_pin = max(cut.overhang_mm + cut.length_tolerance_mm, job.pin.radius())
+  cut.clamp_mm + cut.length_tolerance_mm + stagger + past_pin
+}
+
 pub fn Stack.new(job: Job, design: Design, travels: [Travel; row_count]) -> Stack {
   require design.length_mm >= job.min_length()
 
   claim result.clearance == job.cell.clearance_mm
+  claim result.depth == design.length_mm + extra_depth(job)
 
   // Each strip has room for its largest size and all of its travel.
   claim every strip in result.strips { strip.has_room(job, design, travels[strip.dot.row]) }
