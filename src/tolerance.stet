@@ -18,21 +18,57 @@ pub table Factor  | label: Str        | unit: Str {
   stop_height     | "end stop"        | "mm"
 }
 
-const factor_count = 13
+pub const factor_count = 13
 pub const case_count = 1 << factor_count
 
 // A tolerance case has a bit for each factor, which is set if that factor is at its high end.
 pub type Case = Int where 0 <= it < case_count
 
-pub data Band { low: F64, high: F64 }
+// Each factor's range is divided into this many steps.
+pub const step_count = 1 << inset_bits
 
-fn plus_or_minus(nominal: Mm, tolerance: Mm) -> Band {
-  Band { low: F64(nominal - tolerance), high: F64(nominal + tolerance) }
+const inset_bits = 9
+
+// Anywhere within the tolerances. It's a case, with each factor moved in by some steps from its
+// end. The steps are packed in one number, since an array here halves the speed of a survey.
+pub data Point { case: Case, insets: i128 = 0 }
+
+fn Point.is_high(self, index: Size) -> Bool { ((@case >> index) & 1) == 1 }
+
+fn Point.inset(self, index: Size) -> Int {
+  Int((@insets >> (index * inset_bits)) & (step_count - 1))
 }
 
-fn within_percent(nominal: F64, percent: Percent) -> Band {
+// Moves one factor up or down, as far as the end of its range. The case is then the nearest one.
+pub fn Point.moved(self, index: Size, steps: Int) -> Point {
+  from = if @is_high(index) { step_count - @inset(index) } else { @inset(index) }
+  to = (from + steps).clamp(0, step_count)
+  is_high = to > step_count / 2
+  inset = if is_high { step_count - to } else { to }
+  Point {
+    case: (@case & ~(1 << index)) | (Int(is_high) << index),
+    insets: @insets ^ (i128(@inset(index) ^ inset) << (index * inset_bits)),
+  }
+}
+
+// The strip as it's drawn, with each factor in the middle of its range.
+pub const nominal = middle_point()
+
+fn middle_point() -> Point {
+  var point = Point { case: 0 }
+  for index in 0..factor_count { point = point.moved(index, step_count / 2) }
+  point
+}
+
+pub data Band { low: F64, high: F64 }
+
+fn plus_or_minus(middle: Mm, tolerance: Mm) -> Band {
+  Band { low: F64(middle - tolerance), high: F64(middle + tolerance) }
+}
+
+fn within_percent(middle: F64, percent: Percent) -> Band {
   // Dividing last keeps 200 V + 10% at exactly 220 V, which matters if that's the limit.
-  Band { low: nominal * (100.0 - percent) / 100.0, high: nominal * (100.0 + percent) / 100.0 }
+  Band { low: middle * (100.0 - percent) / 100.0, high: middle * (100.0 + percent) / 100.0 }
 }
 
 fn band(job: Job, design: Design, row: Row, factor: Factor) -> Band {
@@ -72,6 +108,16 @@ pub fn Tolerances.specimen(self, case: Case) -> Specimen {
   var values = [0.0; factor_count]
   for index, range in @bands {
     values[index] = if ((case >> index) & 1) == 1 { range.high } else { range.low }
+  }
+
+  Specimen { values }
+}
+
+pub fn Tolerances.specimen_at(self, point: Point) -> Specimen {
+  var values = [0.0; factor_count]
+  for index, range in @bands {
+    inward = (range.high - range.low) * (F64(point.inset(index)) / F64(step_count))
+    values[index] = if point.is_high(index) { range.high - inward } else { range.low + inward }
   }
 
   Specimen { values }
