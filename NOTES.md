@@ -5,8 +5,9 @@
   arrangement: two ceramic layers glued to a shim, with the voltage across one layer at a time,
   along its poling. The upper layer raises the dot and the lower one drops it.
 - **What is a tolerance case?** The program puts each toleranced quantity at its low or high end, in
-  every combination. It doesn't try the values in between, where a strain or a dot's height can be
-  slightly worse.
+  every combination. A strip between those cases can be worse, so the program also searches there,
+  and a design fails on any strip that it finds. With very wide tolerances it can miss the worst one.
+  Should a job with such tolerances be refused instead?
 - **May rows use different laminates?** The program cuts all eight strips from one, which is cheaper
   to make. They stand in two piles of four on one clamp, each a dot pitch longer than the one above.
 - **Which passing design is best?** The display has to be affordable and the spec gives no prices,

@@ -1,21 +1,29 @@
-// Tries a design in its tolerance cases, and decides whether it passes.
+// Tries a design in its tolerance cases and between them, and decides whether it passes.
 import ./bender { Behavior, solve }
+import ./climb { highest_peak }
 import ./design { Design, Row, row_count }
 import ./job { Job, Mm }
 import ./limits { Dimension, Measure }
 import ./stack { Distance, Stack, Travel }
-import ./tolerance { Case, Tolerances, case_count }
+import ./tolerance { Case, Point, Tolerances, case_count, nominal }
 
 // A FreeLength, three dot pitches, an overhang and two length tolerances, each at its largest.
 const max_strip_length: Mm = 8000
 
 // The worst value of a measure, and where it occurs.
-pub data Extreme { value: F64, row: Row, case: Case }
+pub data Extreme { value: F64, row: Row, point: Point }
 
 // The worst that a row's strips do. There's an extreme for each Measure.
 pub data RowSurvey { extremes: [Extreme; 7], rise: Extreme, drop: Extreme }
 
 pub fn RowSurvey.worst(self, measure: Measure) -> Extreme { @extremes[Int(measure)] }
+
+// The few cases that gave this survey its extremes, or that are nearest to them.
+pub fn RowSurvey.deciding_cases(self) -> List<Case> {
+  var cases = List<Case>()
+  for extreme in @extremes[..] + [@rise, @drop] { cases.push_unique(extreme.point.case) }
+  cases
+}
 
 // These keep a NaN, so that it can't hide behind a good case.
 fn lesser(a: Extreme, b: Extreme) -> Extreme {
@@ -44,6 +52,18 @@ fn RowSurvey.travel(self) -> Travel {
   claim F64(result.rise) >= @rise.value and F64(result.drop) >= @drop.value
 
   Travel { rise: round_up(@rise.value), drop: round_up(@drop.value) }
+}
+
+// A survey of just one strip.
+fn RowSurvey.new(behavior: Behavior, row: Row, point: Point) -> RowSurvey {
+  var extremes = [Extreme { value: 0.0, row, point }; 7]
+  for index, measure in Measure.all { extremes[index].value = measure.value(behavior) }
+
+  RowSurvey {
+    extremes,
+    rise: Extreme { value: behavior.rise, row, point },
+    drop: Extreme { value: behavior.drop, row, point },
+  }
 }
 
 fn RowSurvey.merge(edit self, other: RowSurvey) {
@@ -77,6 +97,11 @@ spec fn is_sound_in(job: Job, design: Design, row: Row, case: Case) -> Bool {
   is_sound(job, design, solve(job, Tolerances(job, design, row).specimen(case)))
 }
 
+spec fn is_sound_at(job: Job, design: Design, row: Row, point: Point) -> Bool {
+  opaque
+  is_sound(job, design, solve(job, Tolerances(job, design, row).specimen_at(point)))
+}
+
 spec fn travel_in(job: Job, design: Design, row: Row, case: Case) -> (F64, F64) {
   opaque
   strip = solve(job, Tolerances(job, design, row).specimen(case))
@@ -86,6 +111,10 @@ spec fn travel_in(job: Job, design: Design, row: Row, case: Case) -> (F64, F64) 
 spec fn RowSurvey.covers(self, travel: (F64, F64)) -> Bool {
   (@rise.value.is_nan() or travel.0 <= @rise.value)
     and (@drop.value.is_nan() or travel.1 <= @drop.value)
+}
+
+spec fn RowSurvey.travels_as_far(self, other: RowSurvey) -> Bool {
+  @covers((other.rise.value, other.drop.value))
 }
 
 // Whether a travel in whole micrometres is at least the solved one.
@@ -105,15 +134,7 @@ fn survey_case(
   claim result.meets_all(job, design) == is_sound_in(job, design, row, case)
   claim result.covers(travel_in(job, design, row, case))
 
-  behavior = solve(job, tolerances.specimen(case))
-  var extremes = [Extreme { value: 0.0, row, case }; 7]
-  for index, measure in Measure.all { extremes[index].value = measure.value(behavior) }
-
-  RowSurvey {
-    extremes,
-    rise: Extreme { value: behavior.rise, row, case },
-    drop: Extreme { value: behavior.drop, row, case },
-  }
+  RowSurvey(solve(job, tolerances.specimen(case)), row, Point { case })
 }
 
 fn survey_row(job: Job, design: Design, row: Row, cases: [Case]) -> RowSurvey {
@@ -134,6 +155,92 @@ fn survey_row(job: Job, design: Design, row: Row, cases: [Case]) -> RowSurvey {
   survey
 }
 
+fn solve_at(job: Job, tolerances: Tolerances, point: Point) -> Behavior {
+  solve(job, tolerances.specimen_at(point))
+}
+
+fn survey_point(job: Job, design: Design, row: Row, point: Point) -> RowSurvey {
+  claim result.meets_all(job, design) == is_sound_at(job, design, row, point)
+
+  RowSurvey(solve_at(job, Tolerances(job, design, row), point), row, point)
+}
+
+// The worst points that can be found between a survey's cases.
+fn peaks(job: Job, design: Design, row: Row, survey: RowSurvey) -> List<Point> {
+  tolerances = Tolerances(job, design, row)
+  free = tolerances.free_factors()
+
+  // A strip can be strained most where it's weakest, so each worst case is a hint for the others.
+  hints = survey.deciding_cases().map(case => Point { case })
+
+  // The other measures are worst where the strip is thinnest or curls least, which is in a case.
+  peaked = [Measure.dot_height, :holding_force, :ceramic_strain, :shim_strain]
+  var points = peaked.map(measure => {
+    highest_peak(survey.worst(measure).point, hints, free, point => {
+      measure.badness(solve_at(job, tolerances, point))
+    })
+  })
+
+  points.push(
+    highest_peak(survey.rise.point, hints, free, point => solve_at(job, tolerances, point).rise)
+  )
+  points.push(
+    highest_peak(survey.drop.point, hints, free, point => solve_at(job, tolerances, point).drop)
+  )
+  points
+}
+
+fn survey_further(
+  job: Job,
+  design: Design,
+  row: Row,
+  so_far: RowSurvey,
+  points: [Point],
+) -> RowSurvey {
+  claim result.meets_all(job, design)
+    == (so_far.meets_all(job, design)
+      and every point in points { is_sound_at(job, design, row, point) })
+  claim result.travels_as_far(so_far)
+
+  var survey = so_far
+  for at, point in points {
+    invariant survey.meets_all(job, design)
+      == (so_far.meets_all(job, design)
+        and every done in points[..at] { is_sound_at(job, design, row, done) })
+    invariant survey.travels_as_far(so_far)
+
+    survey.merge(survey_point(job, design, row, point))
+  }
+
+  survey
+}
+
+// What a row has to do for its design to pass.
+spec fn is_sound_row(job: Job, design: Design, row: Row) -> Bool {
+  is_sound_at(job, design, row, nominal)
+    and every case in 0..case_count { is_sound_in(job, design, row, case) }
+}
+
+// Tries every case, the nominal strip, and the peaks between them.
+fn survey_throughout(job: Job, design: Design, row: Row) -> RowSurvey {
+  claim if result.meets_all(job, design) { is_sound_row(job, design, row) }
+  claim if is_sound_row(job, design, row)
+      and every point: Point { is_sound_at(job, design, row, point) } {
+    result.meets_all(job, design)
+  }
+
+  claim every case in 0..case_count { result.covers(travel_in(job, design, row, case)) }
+
+  var cases = List<Case>()
+  for case in 0..case_count { cases.push(case) }
+  corners = survey_row(job, design, row, cases)
+  points = peaks(job, design, row, corners) + [nominal]
+  prove points[points.size - 1] == nominal
+  prove corners.meets_all(job, design)
+    == every case in 0..case_count { is_sound_in(job, design, row, case) }
+  survey_further(job, design, row, corners, points)
+}
+
 pub type Assessment {
   pub readonly job: read Job,
   pub readonly design: Design,
@@ -146,6 +253,11 @@ pub type Assessment {
     allows(@travels[row], (@rows[row].rise.value, @rows[row].drop.value))
   }
 
+fn Assessment.new(job: Job, design: Design, take rows: [RowSurvey; row_count]) -> Assessment {
+  travels = [rows[0].travel(), rows[1].travel(), rows[2].travel(), rows[3].travel()]
+  Assessment { job, design, rows, travels, stack: Stack(job, design, travels) }
+}
+
 // With only some of the cases, a design can look better than it is, but never worse.
 pub fn assess_cases(job: Job, design: Design, cases: [Case]) -> Assessment {
   claim identical(result.job, job) and identical(result.design, design)
@@ -154,30 +266,35 @@ pub fn assess_cases(job: Job, design: Design, cases: [Case]) -> Assessment {
       == every case in cases { is_sound_in(job, design, row, case) }
   }
 
-  claim every row in 0..row_count {
-    every case in cases { result.rows[row].covers(travel_in(job, design, row, case)) }
-  }
-
-  rows = [
+  Assessment(job, design, [
     survey_row(job, design, 0, cases),
     survey_row(job, design, 1, cases),
     survey_row(job, design, 2, cases),
     survey_row(job, design, 3, cases),
-  ]
+  ])
+}
 
-  travels = [rows[0].travel(), rows[1].travel(), rows[2].travel(), rows[3].travel()]
-  Assessment { job, design, rows, travels, stack: Stack(job, design, travels) }
+spec fn is_within_cell(job: Job, stack: Stack) -> Bool {
+  stack.depth <= job.cell.max_depth_mm
+    and stack.width <= job.cell.width_mm
+    and stack.height <= job.cell.max_height_mm
 }
 
 pub fn assess(job: Job, design: Design) -> Assessment {
-  // A design passes just when its stack fits and every row is sound in every tolerance case.
-  claim result.passes()
-    == (result.stack.depth <= job.cell.max_depth_mm
-      and result.stack.width <= job.cell.width_mm
-      and result.stack.height <= job.cell.max_height_mm
-      and every row in 0..row_count {
-        every case in 0..case_count { is_sound_in(job, design, row, case) }
-      })
+  claim identical(result.job, job) and identical(result.design, design)
+
+  // A design passes only if its stack fits, and every row is sound as drawn and in every case.
+  claim if result.passes() {
+    is_within_cell(job, result.stack)
+      and every row in 0..row_count { is_sound_row(job, design, row) }
+  }
+
+  // It fails only if its stack doesn't fit, or some strip within the tolerances isn't sound.
+  claim if is_within_cell(job, result.stack) and every row in 0..row_count {
+    is_sound_row(job, design, row) and every point: Point { is_sound_at(job, design, row, point) }
+  } {
+    result.passes()
+  }
 
   // Each strip has room for its travel in every case.
   claim every strip in result.stack.strips {
@@ -196,9 +313,12 @@ pub fn assess(job: Job, design: Design) -> Assessment {
     strip.has_room_for_pin(job, design) and strip.is_under_pin(job, design)
   }
 
-  var cases = List<Case>()
-  for case in 0..case_count { cases.push(case) }
-  assess_cases(job, design, cases)
+  Assessment(job, design, [
+    survey_throughout(job, design, 0),
+    survey_throughout(job, design, 1),
+    survey_throughout(job, design, 2),
+    survey_throughout(job, design, 3),
+  ])
 }
 
 pub fn Assessment.worst(self, measure: Measure) -> Extreme {

@@ -1,5 +1,9 @@
-import ./helpers { Notch, between, is_close, passing_design, sample_design, sample_job }
+import ./helpers {
+  Notch, Slack, Workshop, between, first_design, is_close, passing_design, sample_design,
+  sample_job,
+}
 import ./job { Glue, Sheet }
+import ./tolerance { Specimen, factor_count }
 
 fn failures(assessment: Assessment) -> List<Text> {
   Measure.all.filter(measure => not assessment.meets(measure)).map(measure => "{measure.name}")
@@ -68,14 +72,49 @@ test "each extreme names the row and the case that give it" {
   assessment = assess(job, design)
   for measure in Measure.all {
     worst = assessment.worst(measure)
-    strip = Tolerances(job, design, worst.row).specimen(worst.case)
+    strip = Tolerances(job, design, worst.row).specimen_at(worst.point)
     expect measure.value(solve(job, strip)) == worst.value
   }
 }
 
-// The cases are the corners of the tolerances, so this moves each factor in from the worst corner.
-// A thicker layer stiffens the strip but curls it less. Where those effects cancel, a strain or the
-// dot's height turns gently between two corners, and is slightly worse there than at either.
+// A climb ends within a step of its peak, so it may fall short by this much.
+fn step_error(worst: F64) -> F64 { 0.0001 * max(worst.abs(), 1.0) }
+
+// Expects a survey to be as bad as this strip. The holding force only has a peak between the cases
+// if the tolerances are wide.
+fn expect_covered(survey: RowSurvey, job: Job, strip: Specimen, is_wide: Bool) {
+  solved = solve(job, strip)
+  for measure in Measure.all {
+    worst = survey.worst(measure).value
+    bound = match measure {
+      :dot_height => worst - step_error(worst)
+      :holding_force if is_wide => worst - step_error(worst)
+      :ceramic_strain | :shim_strain => worst + step_error(worst)
+      :holding_force | :lowered_height | :field | :volts => worst
+    }
+
+    value = measure.value(solved)
+    if is_close(value, bound) { continue }
+    if measure.is_minimum { expect value >= bound } else { expect value <= bound }
+  }
+
+  expect solved.rise <= survey.rise.value + step_error(survey.rise.value)
+  expect solved.drop <= survey.drop.value + step_error(survey.drop.value)
+}
+
+// Takes each extreme's strip, and sweeps each factor across its range.
+fn expect_no_worse_nearby(survey: RowSurvey, job: Job, tolerances: Tolerances, is_wide: Bool) {
+  for extreme in survey.extremes[..] + [survey.rise, survey.drop] {
+    for factor, band in tolerances.bands {
+      for notch in 0..=20 {
+        var strip = tolerances.specimen_at(extreme.point)
+        strip.values[factor] = between(band.low, band.high, notch)
+        expect_covered(survey, job, strip, is_wide)
+      }
+    }
+  }
+}
+
 fn check_between_cases(ceramic: Notch, shim: Notch, length: Notch, volts: Notch, is_brass: Bool) {
   job = sample_job()
   design = Design {
@@ -87,26 +126,12 @@ fn check_between_cases(ceramic: Notch, shim: Notch, length: Notch, volts: Notch,
     volts: 300 - 10 * volts,
   }
 
-  survey = assess(job, design).rows[0]
-  tolerances = Tolerances(job, design, 0)
-  for measure in Measure.all {
-    worst = survey.worst(measure)
-    bound = match measure {
-      :dot_height => worst.value - 0.001
-      :ceramic_strain | :shim_strain => worst.value * 1.001
-      :holding_force | :lowered_height | :field | :volts => worst.value
-    }
-
-    for factor, band in tolerances.bands {
-      for notch in 1..20 {
-        var strip = tolerances.specimen(worst.case)
-        strip.values[factor] = between(band.low, band.high, notch)
-        value = measure.value(solve(job, strip))
-        if is_close(value, bound) { continue }
-        if measure.is_minimum { expect value >= bound } else { expect value <= bound }
-      }
-    }
-  }
+  expect_no_worse_nearby(
+    survey_throughout(job, design, 0),
+    job,
+    Tolerances(job, design, 0),
+    is_wide: false,
+  )
 }
 
 test "the worst cases stand for the values between them" (
@@ -122,6 +147,184 @@ test "the worst cases stand for the values between them" (
 test "a strain that peaks, and a dot height that dips, between two corners" {
   check_between_cases(1, 19, 0, 2, false)
   check_between_cases(4, 1, 0, 4, false)
+}
+
+// The climb isn't exhaustive, so a long run can still find a miss. Add such a job to
+// `hard_workshops`.
+test "no strip within wide tolerances is worse than the survey says" (
+  workshop: Workshop,
+  row: Row,
+  others: List<[Notch; factor_count]>,
+) {
+  job = workshop.job()
+  design = workshop.design(job)
+  survey = survey_throughout(job, design, row)
+  tolerances = Tolerances(job, design, row)
+  expect_no_worse_nearby(survey, job, tolerances, is_wide: true)
+  for notches in others {
+    var strip = Specimen { values: [0.0; factor_count] }
+    for factor, band in tolerances.bands {
+      strip.values[factor] = between(band.low, band.high, notches[factor])
+    }
+
+    expect_covered(survey, job, strip, is_wide: true)
+  }
+}
+
+// Generated jobs in which a simpler climb fell short.
+const hard_workshops: List<Workshop> = [
+  Workshop { ceramic: 4, shim: 1, volts: 20, length: 10, rest: 18, slack: Slack { ceramic: 20 } },
+  Workshop {
+    ceramic: 11,
+    shim: 11,
+    glue: 14,
+    ceramic_modulus: 2,
+    d31: 19,
+    volts: 13,
+    width: 11,
+    length: 2,
+    drag: 10,
+    slack: Slack { ceramic: 11, shim: 11, ceramic_modulus: 9 },
+  },
+  Workshop {
+    ceramic: 1,
+    shim: 4,
+    ceramic_modulus: 1,
+    shim_modulus: 18,
+    d31: 1,
+    volts: 4,
+    length: 19,
+    rest: 19,
+    slack: Slack { shim: 12, ceramic_modulus: 13, shim_modulus: 1, d31: 17, volts: 2, rest: 14 },
+  },
+  Workshop {
+    ceramic: 7,
+    shim: 9,
+    glue: 7,
+    ceramic_modulus: 17,
+    shim_modulus: 12,
+    glue_modulus: 18,
+    volts: 9,
+    length: 18,
+    drag: 1,
+    rest: 20,
+    slack: Slack { ceramic: 14, shim: 14, glue: 11, ceramic_modulus: 14, shim_modulus: 6 },
+  },
+  Workshop {
+    shim: 13,
+    glue: 2,
+    ceramic_modulus: 8,
+    shim_modulus: 11,
+    drag: 9,
+    slack: Slack { shim: 13, ceramic_modulus: 13 },
+  },
+  Workshop {
+    ceramic: 3,
+    glue: 4,
+    shim_modulus: 20,
+    drag: 4,
+    slack: Slack { ceramic: 5, shim: 10, glue: 17, ceramic_modulus: 19, shim_modulus: 16 },
+  },
+  Workshop {
+    ceramic: 10,
+    shim: 1,
+    glue: 1,
+    ceramic_modulus: 1,
+    d31: 7,
+    volts: 9,
+    width: 6,
+    length: 18,
+    drag: 14,
+    rest: 3,
+    slack: Slack {
+      ceramic: 10,
+      shim: 2,
+      glue: 7,
+      ceramic_modulus: 15,
+      d31: 1,
+      volts: 4,
+      width: 8,
+      length: 15,
+      rest: 19,
+    },
+  },
+  Workshop {
+    ceramic: 3,
+    shim: 10,
+    ceramic_modulus: 18,
+    shim_modulus: 18,
+    drag: 11,
+    slack: Slack { ceramic: 10, shim: 18, ceramic_modulus: 18, shim_modulus: 10 },
+  },
+  Workshop {
+    ceramic: 4,
+    shim: 18,
+    glue: 6,
+    ceramic_modulus: 5,
+    shim_modulus: 3,
+    glue_modulus: 20,
+    length: 19,
+    rest: 2,
+    skin: 9,
+    press: 5,
+    min_height: 3,
+    slack: Slack { ceramic: 8, shim: 9, glue: 12, ceramic_modulus: 19, d31: 4, volts: 11, rest: 6 },
+  },
+]
+
+test "the highest peak is found, though it's far from the worst case" {
+  (workshop, row) = (each(hard_workshops), each(0..row_count))
+  job = workshop.job()
+  design = workshop.design(job)
+  expect_no_worse_nearby(
+    survey_throughout(job, design, row),
+    job,
+    Tolerances(job, design, row),
+    is_wide: true,
+  )
+}
+
+// The sample, with no tolerance but that of a glass-epoxy shim, which is 0.3 ± 0.15 mm.
+fn loose_shim_job() -> Job {
+  var job = sample_job()
+  job.ceramics = [job.ceramics[1]]
+  job.ceramics[0].sheet.value.thickness_tolerance_mm = 0
+  job.ceramics[0].sheet.value.modulus_tolerance_percent = 0.0
+  job.ceramics[0].d31_tolerance_percent = 0.0
+  job.shims = [
+    Sheet {
+      ..job.shims[1],
+      thicknesses_mm: [0.3],
+      thickness_tolerance_mm: 0.15,
+      modulus_tolerance_percent: 0.0,
+    },
+  ]
+
+  job.glue.thickness_tolerance_mm = 0
+  job.supply.tolerance_percent = 0.0
+  job.cut.width_tolerance_mm = 0
+  job.cut.length_tolerance_mm = 0
+  job.pin.rest_tolerance_mm = 0
+  job.pin.stop_tolerance_mm = 0
+  job
+}
+
+test "a shim that's overstrained only between its tolerance cases fails the design" {
+  var job = loose_shim_job()
+  job.reading.min_height_mm = 0.1
+  job.reading.min_holding_force_mn = 10.0
+  job.cell.max_depth_mm = 80
+  job.cell.max_height_mm = 30
+  expect assess(job, first_design(job, 61.789, 156)).passes()
+
+  // The other factors have no range, so these two stand for all the cases.
+  (thin_shim, thick_shim) = (0, 4)
+  in_cases = assess_cases(job, first_design(job, 61.789, 156), [thin_shim, thick_shim])
+    .worst(:shim_strain).value
+  job.shims[0].max_microstrain = in_cases * 1.02
+  design = first_design(job, 61.789, 156)
+  expect assess_cases(job, design, [thin_shim, thick_shim]).passes()
+  expect failures(assess(job, design)) == ["shim_strain"]
 }
 
 test "a travel is rounded up to a micrometre, unless it's a whole number of them" {

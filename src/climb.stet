@@ -2,39 +2,85 @@
 //
 // A thicker layer stiffens a strip but curls it less. Where those effects cancel, a figure peaks
 // inside the tolerances, and the wider they are, the further the cases fall short of that peak.
-import ./tolerance { Point, factor_count, nominal, step_count }
+import ./tolerance { Factor, Point, nominal, step_count }
 
 // A smaller gain than this share is only rounding, in a factor that makes no difference.
 const least_gain = 1e-9
 
-fn exceeds(a: F64, b: F64) -> Bool { a > b + b.abs() * least_gain }
+data Peak { point: Point, badness: F64 }
 
-// Moves one factor at a time while that makes things worse, in shorter and shorter strides.
-fn climb(start: Point, first_stride: Int, badness: fn(Point) -> F64) -> (Point, F64) {
-  var point = start, worst = badness(start), stride = first_stride
+fn Peak.is_below(self, badness: F64) -> Bool { badness > @badness + @badness.abs() * least_gain }
+
+fn Peak.raise(edit self, other: Peak) {
+  if @is_below(other.badness) { self = other }
+}
+
+// Moves one free factor at a time while that makes things worse, in shorter and shorter strides.
+fn climb(start: Point, first_stride: Int, free: [Factor], badness: fn(Point) -> F64) -> Peak {
+  var peak = Peak { point: start, badness: badness(start) }, stride = first_stride
   while stride > 0 {
-    before = point
-    for index in 0..factor_count {
+    before = peak.point
+    for factor in free {
       for steps in [stride, -stride] {
-        next = point.moved(index, steps)
-        if next == point { continue }
-        found = badness(next)
-        if exceeds(found, worst) { (point, worst) = (next, found) }
+        point = peak.point.moved(Int(factor), steps)
+        if point != peak.point { peak.raise(Peak { point, badness: badness(point) }) }
       }
     }
 
-    if point == before { stride /= 2 }
+    if peak.point == before { stride /= 2 }
   }
 
-  (point, worst)
+  peak
 }
 
-// The worse of the peaks that are reached from `start` and from the nominal strip. There may be a
-// higher one that neither leads to.
-pub fn worst_point(start: Point, badness: fn(Point) -> F64) -> Point {
-  (near, near_badness) = climb(start, step_count, badness)
+// A longer stride would leap back to the peak that's already known.
+const short_stride = step_count / 8
 
-  // A long stride would leap over a peak near the middle, to a case that's already been tried.
-  (far, far_badness) = climb(nominal, step_count / 8, badness)
-  if exceeds(far_badness, near_badness) { far } else { near }
+// A climb can step over a narrow peak, so this takes each factor from end to end, and climbs from
+// any point that's higher.
+fn Peak.sweep(edit self, through: Point, free: [Factor], badness: fn(Point) -> F64) {
+  for factor in free {
+    for steps in 0..=step_count by step_count / 32 {
+      point = through.moved(Int(factor), -step_count).moved(Int(factor), steps)
+      if @is_below(badness(point)) { self = climb(point, short_stride, free, badness) }
+    }
+  }
+}
+
+// Another peak may lie at the far end of any one factor, or of several of the main layers at once.
+const flips: List<List<Factor>> = Factor.all.map(factor => [factor]) + [
+  [:upper_ceramic, :shim],
+  [:upper_ceramic, :lower_ceramic],
+  [:shim, :lower_ceramic],
+  [:upper_ceramic, :shim, :lower_ceramic],
+]
+
+// For a figure that can have several peaks. It also climbs from each hint and from the nominal
+// strip, but there may still be a higher peak that it doesn't find.
+pub fn highest_peak(
+  start: Point,
+  hints: [Point],
+  free: [Factor],
+  badness: fn(Point) -> F64,
+) -> Point {
+  var peak = climb(start, step_count, free, badness)
+  for hint in hints + [nominal] {
+    peak.raise(climb(hint, short_stride, free, badness))
+    peak.sweep(hint, free, badness)
+  }
+
+  loop {
+    known = peak.point
+    for factors in flips {
+      if not factors.all(factor => free.has(factor)) { continue }
+
+      // The flipped factors are held until the others suit them, or they'd only slide back.
+      others = free.filter(factor => not factors.has(factor))
+      settled = climb(known.flipped(factors), short_stride, others, badness)
+      peak.raise(climb(settled.point, short_stride, free, badness))
+    }
+
+    peak.sweep(peak.point, free, badness)
+    if peak.point == known { return known }
+  }
 }

@@ -56,23 +56,23 @@ pub data Slack {
 
 // A generated job and design, which share none of the sample's materials, pin or finger.
 pub data Workshop {
-  ceramic: Notch,
-  shim: Notch,
-  glue: Notch,
-  ceramic_modulus: Notch,
-  shim_modulus: Notch,
-  glue_modulus: Notch,
-  d31: Notch,
-  volts: Notch,
-  width: Notch,
-  length: Notch,
-  overhang: Notch,
-  drag: Notch,
-  rest: Notch,
-  stop: Notch,
-  skin: Notch,
-  press: Notch,
-  min_height: Notch,
+  ceramic: Notch = 0,
+  shim: Notch = 0,
+  glue: Notch = 0,
+  ceramic_modulus: Notch = 0,
+  shim_modulus: Notch = 0,
+  glue_modulus: Notch = 0,
+  d31: Notch = 0,
+  volts: Notch = 0,
+  width: Notch = 0,
+  length: Notch = 0,
+  overhang: Notch = 0,
+  drag: Notch = 0,
+  rest: Notch = 0,
+  stop: Notch = 0,
+  skin: Notch = 0,
+  press: Notch = 0,
+  min_height: Notch = 0,
   slack: Slack,
 }
 

@@ -27,6 +27,11 @@ pub fn Measure.value(self, behavior: Behavior) -> F64 {
   }
 }
 
+// The value, signed so that more is worse.
+pub fn Measure.badness(self, behavior: Behavior) -> F64 {
+  if @is_minimum { -@value(behavior) } else { @value(behavior) }
+}
+
 pub fn Measure.limit(self, job: Job, design: Design) -> F64 {
   match self {
     :dot_height => F64(job.reading.min_height_mm)

@@ -142,7 +142,7 @@ fn side_view(job: Job, design: Design) -> Text {
 }
 
 fn specimen(assessment: Assessment, extreme: Extreme) -> Specimen {
-  Tolerances(assessment.job, assessment.design, extreme.row).specimen(extreme.case)
+  Tolerances(assessment.job, assessment.design, extreme.row).specimen_at(extreme.point)
 }
 
 fn extreme_cases(assessment: Assessment) -> Text {

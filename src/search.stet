@@ -118,8 +118,7 @@ fn rank(assessment: Assessment, goal: Goal) -> Rank {
 fn deciding_cases(assessment: Assessment) -> List<Case> {
   var cases = List<Case>()
   for row in assessment.rows {
-    for extreme in row.extremes { cases.push_unique(extreme.case) }
-    for extreme in [row.rise, row.drop] { cases.push_unique(extreme.case) }
+    for case in row.deciding_cases() { cases.push_unique(case) }
   }
 
   cases

@@ -51,6 +51,16 @@ pub fn Point.moved(self, index: Size, steps: Int) -> Point {
   }
 }
 
+// Moves each of these factors to the further end of its range.
+pub fn Point.flipped(self, factors: [Factor]) -> Point {
+  var point = self
+  for factor in factors {
+    point = point.moved(Int(factor), if @is_high(Int(factor)) { -step_count } else { step_count })
+  }
+
+  point
+}
+
 // The strip as it's drawn, with each factor in the middle of its range.
 pub const nominal = middle_point()
 
@@ -102,6 +112,11 @@ pub fn Tolerances.new(job: Job, design: Design, row: Row) -> Tolerances {
   var bands = [Band { low: 0.0, high: 0.0 }; factor_count]
   for index, factor in Factor.all { bands[index] = band(job, design, row, factor) }
   Tolerances { bands }
+}
+
+// The factors that have any tolerance.
+pub fn Tolerances.free_factors(self) -> List<Factor> {
+  Factor.all.filter(factor => @bands[Int(factor)].low < @bands[Int(factor)].high)
 }
 
 pub fn Tolerances.specimen(self, case: Case) -> Specimen {
