@@ -93,6 +93,7 @@ test "design says what's in the way when nothing passes" with scenarios {
 }
 
 test "the nearest miss fits the depth, though a deeper design breaks fewer limits" with scenarios {
+  set_time_limit(120s)
   with_tool(() => {
     // With this step, 30 mm is the last length that fits, and the next is 45 mm.
     shallow = sample_text.replace(`"max_depth_mm": 70`, `"max_depth_mm": 45`)

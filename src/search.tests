@@ -1,6 +1,8 @@
-import ./helpers { sample_job }
+// Compares the search with a model that assesses every design in full, and then applies the rules
+// in NOTES.md one after another.
+import ./helpers { Notch, between, is_close, sample_job }
 
-// Small enough to assess every design in full.
+// Small enough to assess every design. That's quicker without the tolerances that matter least.
 fn small_job() -> Job {
   var job = sample_job()
   job.ceramics = [job.ceramics[1]]
@@ -10,27 +12,30 @@ fn small_job() -> Job {
   job.shims[1].thicknesses_mm = [0.3, 0.1]
   job.supply.step_volts = 90
   job.cut.length_step_mm = 11
+  job.glue.thickness_tolerance_mm = 0
+  job.cut.width_tolerance_mm = 0
+  job.cut.length_tolerance_mm = 0
+  job.pin.stop_tolerance_mm = 0
+  for edit shim in job.shims { shim.modulus_tolerance_percent = 0.0 }
   job
 }
 
-// Lists lengths past those that fit, so that it doesn't depend on where the search stops.
-fn assess_everything(job: Job) -> List<Assessment> {
+fn assess_length(job: Job, length_mm: FreeLength) -> List<Assessment> {
   var assessments = List<Assessment>()
-  for ceramic_mm in job.ceramics[0].sheet.value.thicknesses_mm {
-    for shim in job.shims {
-      for shim_mm in shim.thicknesses_mm {
-        for volts in [90, 180, 270] {
-          for length in 11..=66 by 11 {
-            design = Design {
-              ceramic: job.ceramics[0],
+  for ceramic in job.ceramics {
+    for ceramic_mm in ceramic.sheet.value.thicknesses_mm {
+      for shim in job.shims {
+        for shim_mm in shim.thicknesses_mm {
+          for setting in 1..=job.supply.max_volts / job.supply.step_volts {
+            volts = setting * job.supply.step_volts
+            assessments.push(assess(job, Design {
+              ceramic,
               ceramic_mm,
               shim,
               shim_mm,
-              length_mm: Mm(length),
+              length_mm,
               volts,
-            }
-
-            assessments.push(assess(job, design))
+            }))
           }
         }
       }
@@ -40,15 +45,74 @@ fn assess_everything(job: Job) -> List<Assessment> {
   assessments
 }
 
-fn amount(assessment: Assessment, goal: Goal) -> Int {
-  design = assessment.design
-  match goal {
-    // The average strip adds 6 mm of clamp, 3.75 mm of stagger and 1 mm of overhang.
-    :ceramic => design.ceramic_mm.units * (design.length_mm.units + 10_750)
-    :depth => design.length_mm.units
-    :height => assessment.stack.height.units
-    :volts => design.volts
+// Goes on until a stack is found to be too deep, so that it doesn't depend on `lengths`. Every step
+// in these tests is long enough to clear the clamp.
+fn assess_everything(job: Job) -> List<Assessment> {
+  step = job.cut.length_step_mm
+  var assessments = assess_length(job, step), length = step * 2
+  while assess_cases(job, Design { ..assessments[0].design, length_mm: length }, [0]).fits(:depth) {
+    assessments.append(assess_length(job, length))
+    length += step
   }
+
+  assessments
+}
+
+// How far each broken limit is missed, in proportion.
+fn misses(assessment: Assessment) -> List<F64> {
+  (job, design, stack) = (assessment.job, assessment.design, assessment.stack)
+  readable = F64(job.reading.min_height_mm)
+  [
+    1.0 - assessment.worst(:dot_height).value / readable,
+    1.0 - assessment.worst(:holding_force).value / job.reading.min_holding_force_mn,
+    assessment.worst(:lowered_height).value / readable,
+    assessment.worst(:ceramic_strain).value / design.ceramic.sheet.value.max_microstrain - 1.0,
+    assessment.worst(:shim_strain).value / design.shim.max_microstrain - 1.0,
+    assessment.worst(:field).value / design.ceramic.max_field_v_per_mm - 1.0,
+    assessment.worst(:volts).value / F64(job.supply.max_volts) - 1.0,
+    F64(stack.depth) / F64(job.cell.max_depth_mm) - 1.0,
+    F64(stack.width) / F64(job.cell.width_mm) - 1.0,
+    F64(stack.height) / F64(job.cell.max_height_mm) - 1.0,
+  ].filter(miss => miss > 0.0)
+}
+
+fn amount(assessment: Assessment, goal: Goal) -> F64 {
+  (job, design) = (assessment.job, assessment.design)
+  match goal {
+    :ceramic => {
+      stagger = 1.5 * F64(job.cell.dot_pitch_mm)
+      average_strip = F64(job.cut.clamp_mm + design.length_mm + job.cut.overhang_mm) + stagger
+      F64(design.ceramic_mm) * average_strip
+    }
+    :depth => F64(design.length_mm)
+    :height => F64(assessment.stack.height)
+    :volts => F64(design.volts)
+  }
+}
+
+fn keep_least(edit assessments: List<Assessment>, key: fn(Assessment) -> F64) {
+  least = assessments.map(key).min() else panic("there's always a design")
+  assessments.retain(assessment => is_close(key(assessment), least))
+}
+
+fn describe(design: Design) -> Text {
+  ceramic = "{design.ceramic_mm} {design.ceramic.sheet.value.name}"
+  "{ceramic} on {design.shim_mm} {design.shim.name}, {design.length_mm} mm, {design.volts} V"
+}
+
+// Returns what the search finds, having checked it against all the designs.
+fn checked_best(job: Job, goal: Goal, everything: [Assessment]) -> Assessment {
+  var best = copy everything
+  keep_least(edit best, assessment => F64(misses(assessment).size))
+  keep_least(edit best, assessment => misses(assessment).sum())
+  for tie_break in [goal, :ceramic, :volts, :height] {
+    keep_least(edit best, assessment => amount(assessment, tie_break))
+  }
+
+  found = assess(job, best_design(job, goal))
+  expect best.map(assessment => describe(assessment.design)).has(describe(found.design))
+  expect found.passes() == everything.any(assessment => assessment.passes())
+  found
 }
 
 test "no passing design beats the one that the search finds" {
@@ -58,33 +122,118 @@ test "no passing design beats the one that the search finds" {
   job.reading.min_holding_force_mn = force
   job.cell.max_height_mm = height
   job.finger.press_mn = 20.0
-  passing = assess_everything(job).filter(assessment => assessment.passes())
-  expect passing.size >= 3
-
-  for goal in Goal.all {
-    found = assess(job, best_design(job, goal))
-    expect found.passes()
-    expect amount(found, goal) == passing.map(other => amount(other, goal)).min()
-  }
-}
-
-fn only_lacks_force(assessment: Assessment) -> Bool {
-  Measure.all.filter(measure => not assessment.meets(measure)) == [:holding_force]
-    and Dimension.all.all(dimension => assessment.fits(dimension))
+  everything = assess_everything(job)
+  expect everything.count(assessment => assessment.passes()) >= 3
+  for goal in Goal.all { expect checked_best(job, goal, everything).passes() }
 }
 
 test "if nothing passes, the search finds the nearest miss" {
   set_time_limit(120s)
   var job = small_job()
   job.reading.min_holding_force_mn = 150.0
-  everything = assess_everything(job)
-  expect not everything.any(assessment => assessment.passes())
+  found = checked_best(job, :ceramic, assess_everything(job))
+  expect not found.meets(:holding_force) and misses(found).size == 1
+}
 
-  found = assess(job, best_design(job, :ceramic))
-  expect only_lacks_force(found)
-  for other in everything.filter(only_lacks_force) {
-    expect found.worst(:holding_force).value >= other.worst(:holding_force).value
+// A job that has only its shims' thickness tolerances, and that most designs pass.
+fn easy_job() -> Job {
+  var job = sample_job()
+  for edit ceramic in job.ceramics {
+    ceramic.sheet.value.thickness_tolerance_mm = 0
+    ceramic.sheet.value.modulus_tolerance_percent = 0.0
+    ceramic.sheet.value.max_microstrain = 2000.0
+    ceramic.d31_tolerance_percent = 0.0
   }
+
+  for edit shim in job.shims { shim.modulus_tolerance_percent = 0.0 }
+  job.glue.thickness_tolerance_mm = 0
+  job.supply.tolerance_percent = 0.0
+  job.cut.width_tolerance_mm = 0
+  job.cut.length_tolerance_mm = 0
+  job.pin.rest_tolerance_mm = 0
+  job.pin.stop_tolerance_mm = 0
+  job.finger.press_mn = 5.0
+  job.reading.min_holding_force_mn = 5.0
+  job.cell.max_height_mm = 20
+  job
+}
+
+test "ties go to less ceramic, then fewer volts, then a lower stack" {
+  set_time_limit(120s)
+  var job = easy_job()
+  job.ceramics[0].sheet.value.thicknesses_mm = [0.25]
+  job.shims = [job.shims[1], job.shims[0]]
+  for edit shim in job.shims { shim.thicknesses_mm = [0.1] }
+  job.reading.min_holding_force_mn = 20.0
+  job.supply.step_volts = 50
+  job.cut.length_step_mm = 50  // With one length, every design ties on depth.
+
+  // PZT-5H passes at 150 V, and PZT-5A at 200 V in a lower stack. Brass is lower than glass-epoxy.
+  (stronger_mm, expected) = each(
+    (Mm(0.3), "0.250 PZT-5A on 0.100 brass, 50.000 mm, 200 V"),
+    (Mm(0.25), "0.250 PZT-5H on 0.100 brass, 50.000 mm, 150 V"),
+  )
+
+  job.ceramics[1].sheet.value.thicknesses_mm = [stronger_mm]
+  expect describe(checked_best(job, :depth, assess_everything(job)).design) == expected
+}
+
+type Pick = Int where 0 <= it <= 2
+
+// Each limit is easy to meet at 0, and tightens from there.
+data Draw {
+  ceramics: [Pick; 2],
+  shims: [Pick; 2],
+  is_weak_ceramic_first: Bool,
+  shim_tolerance: Notch,
+  supply_tolerance: Pick,
+  step_volts: Pick,
+  length_step: Notch,
+  overhang: Notch,
+  limits: List<(Limit, Notch)>,
+}
+
+type Limit = press | force | rest | ceramic_strain | shim_strain | field | depth | width | height
+
+fn Draw.job(self) -> Job {
+  var job = easy_job()
+  for index, pick in @ceramics {
+    job.ceramics[index].sheet.value.thicknesses_mm = [Mm.units(200 + 50 * pick)]
+  }
+
+  for index, pick in @shims {
+    job.shims[index].thicknesses_mm = [Mm.units(300 - 50 * pick)]
+  }
+
+  job.shims[1].thickness_tolerance_mm = Mm.units(8 * @shim_tolerance)
+  job.supply.tolerance_percent = 3.0 * F64(@supply_tolerance)
+  job.supply.step_volts = [150, 140, 100][@step_volts]
+  job.cut.length_step_mm = Mm.units(27_000 - 400 * @length_step)
+  job.cut.overhang_mm = Mm.units(50 * @overhang)
+  for (limit, notch) in @limits {
+    match limit {
+      :press => job.finger.press_mn = between(5.0, 100.0, notch)
+      :force => job.reading.min_holding_force_mn = between(5.0, 150.0, notch)
+      :rest => job.pin.rest_height_mm = Mm.units(350 + 20 * notch)
+      :ceramic_strain => job.ceramics[1].sheet.value.max_microstrain = between(800.0, 100.0, notch)
+      :shim_strain => for edit shim in job.shims {
+        shim.max_microstrain = between(400.0, 50.0, notch)
+      }
+      :field => job.ceramics[1].max_field_v_per_mm = between(1500.0, 300.0, notch)
+      :depth => job.cell.max_depth_mm = Mm(70 - 2 * notch)
+      :width => job.cell.width_mm = Mm.units(6400 - 30 * notch)
+      :height => job.cell.max_height_mm = Mm.units(14_000 - 400 * notch)
+    }
+  }
+
+  if not @is_weak_ceramic_first { job.ceramics = job.ceramics.reversed() }
+  job
+}
+
+test "the search agrees with the model on any small job" (draw: Draw, goal: Goal) {
+  set_time_limit(120s)
+  job = draw.job()
+  _ = checked_best(job, goal, assess_everything(job))
 }
 
 test "the lengths run from the first that clears the clamp to the last that fits" {
