@@ -5,7 +5,7 @@ import ./design { Design, Row, row_count }
 import ./job { Job, Mm }
 import ./limits { Dimension, Measure }
 import ./stack { Distance, Stack, Travel }
-import ./tolerance { Case, Point, Tolerances, case_count, nominal }
+import ./tolerance { Case, Point, Tolerances, all_cases, case_count, nominal }
 
 // A FreeLength, three dot pitches, an overhang and two length tolerances, each at its largest.
 const max_strip_length: Mm = 8000
@@ -231,9 +231,7 @@ fn survey_throughout(job: Job, design: Design, row: Row) -> RowSurvey {
 
   claim every case in 0..case_count { result.covers(travel_in(job, design, row, case)) }
 
-  var cases = List<Case>()
-  for case in 0..case_count { cases.push(case) }
-  corners = survey_row(job, design, row, cases)
+  corners = survey_row(job, design, row, all_cases())
   points = peaks(job, design, row, corners) + [nominal]
   prove points[points.size - 1] == nominal
   prove corners.meets_all(job, design)

@@ -4,7 +4,7 @@ import ./design { Design, FreeLength, row_count }
 import ./job { Job, Mm, Volts }
 import ./limits { Dimension, Measure }
 import ./stack { extra_depth }
-import ./tolerance { Case }
+import ./tolerance { Case, all_cases }
 
 // What the best design has the least of.
 pub table Goal | label: Str {
@@ -124,30 +124,48 @@ fn deciding_cases(assessment: Assessment) -> List<Case> {
   cases
 }
 
-// Returns the best design that passes or, if none does, the one that comes nearest among the
-// lengths that fit.
+// Whether these cases already show that a design is no better than this rank. More cases, and the
+// points between them, can only make its own rank worse.
+fn is_ruled_out(job: Job, design: Design, goal: Goal, cases: [Case], to_beat: Rank) -> Bool {
+  rank(assess_cases(job, design, cases), goal) >= to_beat
+}
+
+// The best design so far.
+data Leader { design: Design, rank: Rank }
+
+// Puts every design up against the leader. The climb between cases is slow, so it can be left out.
 //
 // Designs tend to have the same worst cases. So each is first tried in those of the last one that
-// was fully assessed. More cases can only make its rank worse, so if it already loses, it's
-// dropped.
-pub fn best_design(job: Job, goal: Goal) -> Design {
-  var best: (Design, Rank)? = none, suspects = List<Case>()
+// was tried in them all, and for most, the first of those is enough.
+fn challenge(job: Job, goal: Goal, first: Design, should_climb: Bool) -> Design {
+  cases = all_cases()
+  opening = if should_climb { assess(job, first) } else { assess_cases(job, first, cases) }
+  var leader = Leader { design: first, rank: rank(opening, goal) }
+  var suspects = deciding_cases(opening)
   for length in lengths(job) {
     for volts in job.supply.step_volts..=job.supply.max_volts by job.supply.step_volts {
       for design in laminates(job, length, volts) {
-        if best is some((_, to_beat))
-            and rank(assess_cases(job, design, suspects), goal) >= to_beat {
+        if is_ruled_out(job, design, goal, suspects[..1], leader.rank)
+            or is_ruled_out(job, design, goal, suspects, leader.rank) {
           continue
         }
 
-        assessment = assess(job, design)
-        suspects = deciding_cases(assessment)
-        earned = rank(assessment, goal)
-        if best is some((_, to_beat)) and earned >= to_beat { continue }
-        best = (design, earned)
+        in_cases = assess_cases(job, design, cases)
+        suspects = deciding_cases(in_cases)
+        var earned = rank(in_cases, goal)
+        if should_climb and earned < leader.rank { earned = rank(assess(job, design), goal) }
+        if earned < leader.rank { leader = Leader { design, rank: earned } }
       }
     }
   }
 
-  (best else panic("a job allows at least one design")).0
+  leader.design
+}
+
+// Returns the best design that passes or, if none does, the one that comes nearest among the
+// lengths that fit.
+pub fn best_design(job: Job, goal: Goal) -> Design {
+  // The best in the cases alone is nearly always the best, which leaves few to climb for.
+  any_design = laminates(job, lengths(job)[0], job.supply.step_volts)[0]
+  challenge(job, goal, challenge(job, goal, any_design, should_climb: false), should_climb: true)
 }

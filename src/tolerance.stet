@@ -24,6 +24,14 @@ pub const case_count = 1 << factor_count
 // A tolerance case has a bit for each factor, which is set if that factor is at its high end.
 pub type Case = Int where 0 <= it < case_count
 
+pub fn all_cases() -> List<Case> {
+  claim result.size == case_count and every case in 0..case_count { result[case] == case }
+
+  var cases = List<Case>()
+  for case in 0..case_count { cases.push(case) }
+  cases
+}
+
 // Each factor's range is divided into this many steps.
 pub const step_count = 1 << inset_bits
 
