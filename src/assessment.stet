@@ -4,11 +4,8 @@ import ./climb { highest_peak }
 import ./design { Design, Row, row_count }
 import ./job { Job, Mm }
 import ./limits { Dimension, Measure }
-import ./stack { Distance, Stack, Travel }
+import ./stack { Distance, Stack, Travel, max_travel }
 import ./tolerance { Case, Point, Tolerances, all_cases, case_count, nominal }
-
-// A FreeLength, three dot pitches, an overhang and two length tolerances, each at its largest.
-const max_strip_length: Mm = 8000
 
 // The worst value of a measure, and where it occurs.
 pub data Extreme { value: F64, row: Row, point: Point }
@@ -42,7 +39,7 @@ fn worse(measure: Measure, a: Extreme, b: Extreme) -> Extreme {
 fn round_up(mm: F64) -> Distance {
   claim F64(result - 0.001) < mm <= F64(result)
 
-  micrometres = (mm * 1000.0).round().to_int(0, max_strip_length.units)
+  micrometres = (mm * 1000.0).round().to_int(0, max_travel.units - 1)
     else panic("a travel is within a strip's length")
   nearest = Mm.units(micrometres)
   if F64(nearest) >= mm { nearest } else { nearest + 0.001 }
@@ -50,6 +47,7 @@ fn round_up(mm: F64) -> Distance {
 
 fn RowSurvey.travel(self) -> Travel {
   claim F64(result.rise) >= @rise.value and F64(result.drop) >= @drop.value
+  claim F64(result.rise - 0.001) < @rise.value and F64(result.drop - 0.001) < @drop.value
 
   Travel { rise: round_up(@rise.value), drop: round_up(@drop.value) }
 }
@@ -117,6 +115,12 @@ spec fn RowSurvey.travels_as_far(self, other: RowSurvey) -> Bool {
   @covers((other.rise.value, other.drop.value))
 }
 
+// Whether a survey's rise and drop are each those of some case.
+spec fn RowSurvey.travels_in_cases(self, job: Job, design: Design, row: Row) -> Bool {
+  identical(@rise.value, travel_in(job, design, row, @rise.point.case).0)
+    and identical(@drop.value, travel_in(job, design, row, @drop.point.case).1)
+}
+
 // Whether a travel in whole micrometres is at least the solved one.
 spec fn allows(room: Travel, travel: (F64, F64)) -> Bool {
   travel.0 <= F64(room.rise) and travel.1 <= F64(room.drop)
@@ -133,6 +137,7 @@ fn survey_case(
 
   claim result.meets_all(job, design) == is_sound_in(job, design, row, case)
   claim result.covers(travel_in(job, design, row, case))
+  claim result.travels_in_cases(job, design, row)
 
   RowSurvey(solve(job, tolerances.specimen(case)), row, Point { case })
 }
@@ -142,12 +147,14 @@ fn survey_row(job: Job, design: Design, row: Row, cases: [Case]) -> RowSurvey {
 
   claim result.meets_all(job, design) == every case in cases { is_sound_in(job, design, row, case) }
   claim every case in cases { result.covers(travel_in(job, design, row, case)) }
+  claim result.travels_in_cases(job, design, row)
 
   tolerances = Tolerances(job, design, row)
   var survey = survey_case(job, design, tolerances, row, cases[0])
   for at in 1..cases.size {
     invariant survey.meets_all(job, design)
       == every case in cases[..at] { is_sound_in(job, design, row, case) }
+    invariant survey.travels_in_cases(job, design, row)
 
     survey.merge(survey_case(job, design, tolerances, row, cases[at]))
   }
@@ -246,10 +253,13 @@ pub type Assessment {
   pub readonly travels: [Travel; row_count],
   pub readonly stack: Stack,
 }
-  // Rounding a travel to micrometres never shortens it.
+  // Rounding a travel to micrometres never shortens it, and adds less than one.
   claim every row in 0..row_count {
     allows(@travels[row], (@rows[row].rise.value, @rows[row].drop.value))
+      and F64(@travels[row].rise - 0.001) < @rows[row].rise.value
+      and F64(@travels[row].drop - 0.001) < @rows[row].drop.value
   }
+  claim @stack.has_size_for(@job, @design, @travels)
 
 fn Assessment.new(job: Job, design: Design, take rows: [RowSurvey; row_count]) -> Assessment {
   travels = [rows[0].travel(), rows[1].travel(), rows[2].travel(), rows[3].travel()]
@@ -263,6 +273,8 @@ pub fn assess_cases(job: Job, design: Design, cases: [Case]) -> Assessment {
     result.rows[row].meets_all(job, design)
       == every case in cases { is_sound_in(job, design, row, case) }
   }
+
+  claim every row in 0..row_count { result.rows[row].travels_in_cases(job, design, row) }
 
   Assessment(job, design, [
     survey_row(job, design, 0, cases),
@@ -341,4 +353,50 @@ pub fn Assessment.passes(self) -> Bool {
       and every row in 0..row_count { @rows[row].meets_all(@job, @design) })
 
   Measure.all.all(measure => @meets(measure)) and Dimension.all.all(dimension => @fits(dimension))
+}
+
+proof fn rounding_keeps_order(less: Distance, more: Distance) {
+  require F64(less - 0.001) < F64(more)
+
+  claim less <= more
+}
+
+proof fn row_needs_no_more_room(
+  job: Job,
+  design: Design,
+  whole: Assessment,
+  part: Assessment,
+  row: Row,
+) {
+  require part.rows[row].travels_in_cases(job, design, row)
+  require every case in 0..case_count {
+    allows(whole.travels[row], travel_in(job, design, row, case))
+  }
+
+  claim part.travels[row].rise <= whole.travels[row].rise
+    and part.travels[row].drop <= whole.travels[row].drop
+
+  (less, more) = (part.travels[row], whole.travels[row])
+  prove allows(more, travel_in(job, design, row, part.rows[row].rise.point.case))
+  prove allows(more, travel_in(job, design, row, part.rows[row].drop.point.case))
+  rounding_keeps_order(less.rise, more.rise)
+  rounding_keeps_order(less.drop, more.drop)
+}
+
+// A design that passes in full passes in any of its cases, in a stack that's no higher.
+pub proof fn some_cases_are_kinder(job: Job, design: Design, cases: [Case]) {
+  claim if assess(job, design) returns whole {
+    if assess_cases(job, design, cases) returns part {
+      part.stack.depth == whole.stack.depth
+        and part.stack.height <= whole.stack.height
+        and if whole.passes() { part.passes() }
+    }
+  }
+
+  if assess(job, design) returns whole and assess_cases(job, design, cases) returns part {
+    row_needs_no_more_room(job, design, whole, part, 0)
+    row_needs_no_more_room(job, design, whole, part, 1)
+    row_needs_no_more_room(job, design, whole, part, 2)
+    row_needs_no_more_room(job, design, whole, part, 3)
+  }
 }

@@ -19,7 +19,10 @@ pub table Dot | number: Int | column: Column | row: Row {
   eight       | 8           | :right         | 3
 }
 
-pub type Distance = Mm where it >= 0
+// More than a FreeLength, three dot pitches, an overhang and two length tolerances can add up to.
+pub const max_travel: Mm = 8001
+
+pub type Distance = Mm where 0 <= it <= max_travel
 
 // How far a row's strips can bend each way.
 pub data Travel { rise: Distance, drop: Distance }
@@ -124,7 +127,7 @@ pub fn Stack.new(job: Job, design: Design, travels: [Travel; row_count]) -> Stac
   require design.length_mm >= job.min_length()
 
   claim result.clearance == job.cell.clearance_mm
-  claim result.depth == design.length_mm + extra_depth(job)
+  claim result.has_size_for(job, design, travels)
 
   // Each strip has room for its largest size and all of its travel.
   claim every strip in result.strips { strip.has_room(job, design, travels[strip.dot.row]) }
@@ -142,6 +145,22 @@ pub fn Stack.new(job: Job, design: Design, travels: [Travel; row_count]) -> Stac
   longest = strips[Int(Dot.eight)]
   depth = max(longest.sweep.along.to, longest.pin.along.to)
   Stack { strips, clearance: gap, depth, width: lane_pitch(job) * 2, height }
+}
+
+pub spec fn Stack.has_size_for(
+  self,
+  job: Job,
+  design: Design,
+  travels: [Travel; row_count],
+) -> Bool {
+  @depth == design.length_mm + extra_depth(job)
+    and @width == lane_pitch(job) * 2
+    and @height
+      == job.cell.clearance_mm * 5
+        + swept_height(job, design, travels[0])
+        + swept_height(job, design, travels[1])
+        + swept_height(job, design, travels[2])
+        + swept_height(job, design, travels[3])
 }
 
 pub spec fn Strip.has_room(self, job: Job, design: Design, travel: Travel) -> Bool {
