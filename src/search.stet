@@ -1,7 +1,7 @@
 // Finds the best design that the stock, the cutting step and the supply's settings allow.
-import ./assessment { Assessment, assess, assess_cases }
+import ./assessment { Assessment, assess, assess_cases, some_cases_are_kinder }
 import ./design { Design, FreeLength, row_count }
-import ./job { Job, Mm, Volts }
+import ./job { Ceramic, Job, Length, Mm, Volts }
 import ./limits { Dimension, Measure }
 import ./stack { extra_depth }
 import ./tolerance { Case, all_cases }
@@ -46,24 +46,91 @@ fn lengths(job: Job) -> List<FreeLength> {
   found
 }
 
-// A design for each laminate that the stock can make, at one length and voltage.
-fn laminates(job: Job, length_mm: FreeLength, volts: Volts) -> List<Design> {
-  var designs = List<Design>()
-  for ceramic in job.ceramics {
-    for ceramic_mm in ceramic.sheet.value.thicknesses_mm {
-      for shim in job.shims {
-        for shim_mm in shim.thicknesses_mm {
-          designs.push(Design { ceramic, ceramic_mm, shim, shim_mm, length_mm, volts })
-        }
-      }
+spec fn is_stocked(job: Job, design: Design) -> Bool {
+  (any ceramic in job.ceramics { identical(ceramic, design.ceramic) })
+    and design.ceramic.sheet.value.thicknesses_mm.has(design.ceramic_mm)
+    and has_stocked_shim(job, design)
+}
+
+spec fn has_stocked_shim(job: Job, design: Design) -> Bool {
+  (any shim in job.shims { identical(shim, design.shim) })
+    and design.shim.thicknesses_mm.has(design.shim_mm)
+}
+
+spec fn is_listed(designs: [Design], design: Design) -> Bool {
+  any listed in designs { identical(listed, design) }
+}
+
+// A design for each stocked shim, with this ceramic.
+fn with_each_shim(
+  job: Job,
+  ceramic: Ceramic,
+  ceramic_mm: Length,
+  length_mm: FreeLength,
+  volts: Volts,
+) -> List<Design> {
+  claim every design in result {
+    has_stocked_shim(job, design)
+      and identical(design.ceramic, ceramic)
+      and (design.ceramic_mm, design.length_mm, design.volts) == (ceramic_mm, length_mm, volts)
+  }
+
+  claim every design: Design {
+    if has_stocked_shim(job, design)
+        and identical(design.ceramic, ceramic)
+        and (design.ceramic_mm, design.length_mm, design.volts) == (ceramic_mm, length_mm, volts) {
+      is_listed(result, design)
     }
   }
 
-  designs
+  job.shims.flat_map(shim => shim.thicknesses_mm.map(shim_mm => Design {
+    ceramic,
+    ceramic_mm,
+    shim,
+    shim_mm,
+    length_mm,
+    volts,
+  }))
+}
+
+// A design for each laminate that the stock can make, at one length and voltage.
+fn laminates(job: Job, length_mm: FreeLength, volts: Volts) -> List<Design> {
+  claim every design in result {
+    design.length_mm == length_mm and design.volts == volts and is_stocked(job, design)
+  }
+
+  claim every design: Design {
+    if design.length_mm == length_mm and design.volts == volts and is_stocked(job, design) {
+      is_listed(result, design)
+    }
+  }
+
+  job.ceramics.flat_map(
+    ceramic => ceramic.sheet.value.thicknesses_mm.flat_map(
+      ceramic_mm => with_each_shim(job, ceramic, ceramic_mm, length_mm, volts)
+    )
+  )
+}
+
+spec fn can_supply(job: Job, volts: Int) -> Bool {
+  volts % job.supply.step_volts == 0 and volts <= job.supply.max_volts
+}
+
+fn voltages(job: Job) -> List<Volts> {
+  claim every volts: Volts { result.has(volts) == can_supply(job, volts) }
+
+  var found = List<Volts>()
+  for volts in job.supply.step_volts..=job.supply.max_volts by job.supply.step_volts {
+    found.push(volts)
+  }
+
+  found
 }
 
 // Adds up how far each limit is missed, as a share of that limit.
 fn shortfall(assessment: Assessment) -> F64 {
+  claim if assessment.passes() { result == 0.0 }
+
   job = assessment.job
   var total = 0.0
   for measure in Measure.all {
@@ -89,7 +156,32 @@ data Rank { misses: Int, shortfall: F64, goal: Int, ceramic: Int, volts: Int, he
 
 Rank is Ordered
 
+// What a design that passes is judged by: the goal, then its ceramic, its volts and its height.
+spec fn costs(assessment: Assessment, goal: Goal) -> (Int, Int, Int, Int) {
+  (job, design, stack) = (assessment.job, assessment.design, assessment.stack)
+  four_strips =
+    (job.cut.clamp_mm + design.length_mm + job.cut.overhang_mm) * 4 + job.cell.dot_pitch_mm * 6
+  ceramic = design.ceramic_mm.units * four_strips.units
+  least = match goal {
+    :ceramic => ceramic
+    :depth => stack.depth.units
+    :height => stack.height.units
+    :volts => design.volts
+  }
+
+  (least, ceramic, design.volts, stack.height.units)
+}
+
+spec fn Rank.costs(self) -> (Int, Int, Int, Int) { (@goal, @ceramic, @volts, @height) }
+
+spec fn Rank.is_valid(self) -> Bool {
+  @misses >= 0 and if @misses == 0 { @shortfall == 0.0 }
+}
+
 fn rank(assessment: Assessment, goal: Goal) -> Rank {
+  claim result.is_valid() and (result.misses == 0) == assessment.passes()
+  claim result.costs() == costs(assessment, goal)
+
   design = assessment.design
 
   // Every design has the same width, so this is in proportion to the ceramic's volume.
@@ -124,38 +216,158 @@ fn deciding_cases(assessment: Assessment) -> List<Case> {
   cases
 }
 
-// Whether these cases already show that a design is no better than this rank. More cases, and the
-// points between them, can only make its own rank worse.
+// Whether a design either fails, or costs no less than one of this rank, which passes.
+spec fn is_no_better(job: Job, design: Design, goal: Goal, other: Rank) -> Bool {
+  opaque
+  if assess(job, design) returns whole {
+    if whole.passes() { other.misses == 0 and other.costs() <= costs(whole, goal) }
+  }
+}
+
+spec fn has_rank(job: Job, design: Design, goal: Goal, earned: Rank) -> Bool {
+  opaque
+  if assess(job, design) returns whole {
+    (earned.misses == 0) == whole.passes() and earned.costs() == costs(whole, goal)
+  }
+}
+
+// Whether a design is no better than this rank even in these cases. More cases, and the points
+// between them, can only make its own rank worse.
 fn is_ruled_out(job: Job, design: Design, goal: Goal, cases: [Case], to_beat: Rank) -> Bool {
+  claim if result and to_beat.is_valid() { is_no_better(job, design, goal, to_beat) }
+
+  proof some_cases_are_kinder(job, design, cases)
   rank(assess_cases(job, design, cases), goal) >= to_beat
 }
 
-// The best design so far.
-data Leader { design: Design, rank: Rank }
+// The best design so far, and the cases that are likeliest to rule out the next.
+data Leader { design: Design, rank: Rank, suspects: List<Case> }
 
-// Puts every design up against the leader. The climb between cases is slow, so it can be left out.
+// Takes the lead with this design, if it's better. The climb between the cases is slow, so it can
+// be left out.
 //
 // Designs tend to have the same worst cases. So each is first tried in those of the last one that
 // was tried in them all, and for most, the first of those is enough.
-fn challenge(job: Job, goal: Goal, first: Design, should_climb: Bool) -> Design {
-  cases = all_cases()
-  opening = if should_climb { assess(job, first) } else { assess_cases(job, first, cases) }
-  var leader = Leader { design: first, rank: rank(opening, goal) }
-  var suspects = deciding_cases(opening)
-  for length in lengths(job) {
-    for volts in job.supply.step_volts..=job.supply.max_volts by job.supply.step_volts {
-      for design in laminates(job, length, volts) {
-        if is_ruled_out(job, design, goal, suspects[..1], leader.rank)
-            or is_ruled_out(job, design, goal, suspects, leader.rank) {
-          continue
-        }
+fn Leader.challenge(edit self, job: Job, goal: Goal, design: Design, should_climb: Bool) {
+  from design
 
-        in_cases = assess_cases(job, design, cases)
-        suspects = deciding_cases(in_cases)
-        var earned = rank(in_cases, goal)
-        if should_climb and earned < leader.rank { earned = rank(assess(job, design), goal) }
-        if earned < leader.rank { leader = Leader { design, rank: earned } }
+  proved require @rank.is_valid()
+
+  claim @rank.is_valid()
+  claim if should_climb { is_no_better(job, design, goal, @rank) }
+  claim every other: Design {
+    if is_no_better(job, other, goal, old @rank) { is_no_better(job, other, goal, @rank) }
+  }
+
+  claim (identical(@design, old @design) and identical(@rank, old @rank))
+    or (identical(@design, design) and if should_climb { has_rank(job, design, goal, @rank) })
+
+  if is_ruled_out(job, design, goal, @suspects[..1], @rank)
+      or is_ruled_out(job, design, goal, @suspects, @rank) {
+    return
+  }
+
+  cases = all_cases()
+  proof some_cases_are_kinder(job, design, cases)
+  in_cases = assess_cases(job, design, cases)
+  @suspects = deciding_cases(in_cases)
+  var earned = rank(in_cases, goal)
+  if should_climb and earned < @rank { earned = rank(assess(job, design), goal) }
+  if earned < @rank { (@design, @rank) = (design, earned) }
+}
+
+// Challenges with every laminate, at one length and voltage.
+fn Leader.challenge_at(
+  edit self,
+  job: Job,
+  goal: Goal,
+  length: FreeLength,
+  volts: Volts,
+  should_climb: Bool,
+) {
+  from job
+  proved require @rank.is_valid(), can_cut(job, length), can_supply(job, volts)
+
+  claim @rank.is_valid()
+  claim if is_allowed(job, old @design) { is_allowed(job, @design) }
+  claim if should_climb and has_rank(job, old @design, goal, old @rank) {
+    has_rank(job, @design, goal, @rank)
+  }
+
+  claim every other: Design {
+    if is_no_better(job, other, goal, old @rank) { is_no_better(job, other, goal, @rank) }
+  }
+
+  claim every design: Design {
+    if should_climb
+        and design.length_mm == length
+        and design.volts == volts
+        and is_stocked(job, design) {
+      is_no_better(job, design, goal, @rank)
+    }
+  }
+
+  designs = laminates(job, length, volts)
+  for done, design in designs {
+    invariant if should_climb {
+      every tried in designs[..done] { is_no_better(job, tried, goal, @rank) }
+    }
+
+    @challenge(job, goal, design, should_climb)
+  }
+}
+
+spec fn Leader.is_sound(self, job: Job, goal: Goal, first: Design, should_climb: Bool) -> Bool {
+  @rank.is_valid()
+    and (if should_climb { has_rank(job, @design, goal, @rank) })
+    and if is_allowed(job, first) { is_allowed(job, @design) }
+}
+
+// Whether the stock, the supply and the cutting step allow a design.
+spec fn is_allowed(job: Job, design: Design) -> Bool {
+  is_stocked(job, design) and can_supply(job, design.volts) and can_cut(job, design.length_mm)
+}
+
+fn best_from(job: Job, goal: Goal, first: Design, should_climb: Bool) -> Design {
+  claim if is_allowed(job, first) { is_allowed(job, result) }
+  claim if should_climb {
+    any earned: Rank {
+      has_rank(job, result, goal, earned) and every design: Design {
+        if is_allowed(job, design) and is_shallow(job, design.length_mm) {
+          is_no_better(job, design, goal, earned)
+        }
       }
+    }
+  }
+
+  opening = if should_climb { assess(job, first) } else { assess_cases(job, first, all_cases()) }
+  var leader = Leader {
+    design: first,
+    rank: rank(opening, goal),
+    suspects: deciding_cases(opening),
+  }
+
+  (all_lengths, all_volts) = (lengths(job), voltages(job))
+  for done, length in all_lengths {
+    invariant leader.is_sound(job, goal, first, should_climb)
+    invariant every design: Design {
+      if should_climb and is_allowed(job, design) and all_lengths[..done].has(design.length_mm) {
+        is_no_better(job, design, goal, leader.rank)
+      }
+    }
+
+    for tried, volts in all_volts {
+      invariant leader.is_sound(job, goal, first, should_climb)
+      invariant every design: Design {
+        if should_climb
+            and is_allowed(job, design)
+            and (all_lengths[..done].has(design.length_mm)
+              or (design.length_mm == length and all_volts[..tried].has(design.volts))) {
+          is_no_better(job, design, goal, leader.rank)
+        }
+      }
+
+      leader.challenge_at(job, goal, length, volts, should_climb)
     }
   }
 
@@ -165,7 +377,20 @@ fn challenge(job: Job, goal: Goal, first: Design, should_climb: Bool) -> Design 
 // Returns the best design that passes or, if none does, the one that comes nearest among the
 // lengths that fit.
 pub fn best_design(job: Job, goal: Goal) -> Design {
+  claim is_allowed(job, result)
+
+  // If any allowed design passes, then so does this one, and it costs no more.
+  claim every design: Design {
+    if is_allowed(job, design) {
+      if assess(job, design) returns other {
+        if assess(job, result) returns found {
+          if other.passes() { found.passes() and costs(found, goal) <= costs(other, goal) }
+        }
+      }
+    }
+  }
+
   // The best in the cases alone is nearly always the best, which leaves few to climb for.
   any_design = laminates(job, lengths(job)[0], job.supply.step_volts)[0]
-  challenge(job, goal, challenge(job, goal, any_design, should_climb: false), should_climb: true)
+  best_from(job, goal, best_from(job, goal, any_design, should_climb: false), should_climb: true)
 }
