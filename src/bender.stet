@@ -58,6 +58,9 @@ fn travel(moved: F64, length: F64) -> F64 { moved.clamp(0.0, length) }
 
 // It's inline so that a survey's loop can solve several cases at once, which doubles its speed.
 pub inline fn solve(job: Job, strip: Specimen) -> Behavior {
+  // The dot never passes this strip's own end stop.
+  claim not (result.dot_height > strip.value(:stop_height))
+
   raised_layers = layers(job, strip, upper_ceramic)
   lowered_layers = layers(job, strip, lower_ceramic)
   raised = Beam(raised_layers, strip.value(:width))

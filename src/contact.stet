@@ -16,9 +16,26 @@ pub data Lift {
 // The upward force that's left at the top of the pin, if the dot is held at this height.
 fn Lift.force_at(self, height: F64) -> F64 { @stiffness * (@free_height - height) - @drag }
 
+// Ranges, far wider than any braille cell's, in which rounding has a bound.
+spec fn Lift.is_ordinary(self, finger: Fingertip) -> Bool {
+  0.1 <= @stiffness <= 1e5
+    and -100.0 <= @free_height <= 100.0
+    and 0.0 <= @drag <= 1e4
+    and 0.0 <= @stop_height <= 100.0
+    and 0.1 <= finger.stiffness <= 1e5
+    and 0.0 <= finger.press <= 1e4
+}
+
 pub fn Lift.height_under(self, finger: Fingertip) -> F64 {
   // The dot never passes its end stop.
   claim not (result > @stop_height)
+
+  // The forces on the pin balance, to a thousandth of a mN. The end stop takes up any that's left.
+  claim if @is_ordinary(finger) {
+    from_skin = min(finger.stiffness * max(result, 0.0), finger.press)
+    on_stop = @stiffness * (@free_height - result) - @drag - from_skin
+    on_stop >= -0.001 and (result == @stop_height or on_stop <= 0.001)
+  }
 
   untouched = @free_height - @drag / @stiffness
   indenting = untouched * @stiffness / (@stiffness + finger.stiffness)
