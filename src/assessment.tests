@@ -38,6 +38,17 @@ test "a stack that exactly fills its space fits" {
   expect failures_after(job => job.cell.width_mm = 6.1).is_empty()
 }
 
+test "a field that's exactly on its limit passes" {
+  var job = sample_job()
+  job.supply.tolerance_percent = 0.0
+  job.ceramics[1].max_field_v_per_mm = 1000.0
+  for thinnest in 50..=1000 {
+    design = Design { ..passing_design(job), ceramic_mm: Mm.units(thinnest + 10), volts: thinnest }
+    expect assess_cases(job, design, [0]).meets(:field)
+    expect not assess_cases(job, Design { ..design, volts: thinnest + 1 }, [0]).meets(:field)
+  }
+}
+
 test "a dot that can't be lowered fails, however well it's held up" {
   var job = sample_job()
   job.pin.rest_height_mm = 0.55

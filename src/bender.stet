@@ -56,6 +56,12 @@ fn lift(job: Job, strip: Specimen, beam: Beam) -> Lift {
 // hangs down by its own length, where beam theory would let it sag without limit.
 fn travel(moved: F64, length: F64) -> F64 { moved.clamp(0.0, length) }
 
+// Dividing by micrometres keeps 290 V over 0.29 mm at exactly 1000 V/mm, which may be the limit.
+fn strongest_field(strip: Specimen) -> F64 {
+  thinner = min(strip.value(:upper_ceramic), strip.value(:lower_ceramic))
+  strip.value(:volts) * 1000.0 / (thinner * 1000.0)
+}
+
 // It's inline so that a survey's loop can solve several cases at once, which doubles its speed.
 pub inline fn solve(job: Job, strip: Specimen) -> Behavior {
   // The dot never passes this strip's own end stop.
@@ -87,7 +93,7 @@ pub inline fn solve(job: Job, strip: Specimen) -> Behavior {
     lowered_height: down.free_height,
     ceramic_strain: max(strains[lower_ceramic], strains[upper_ceramic]),
     shim_strain: strains[shim],
-    field: strip.value(:volts) / min(strip.value(:upper_ceramic), strip.value(:lower_ceramic)),
+    field: strongest_field(strip),
     volts: strip.value(:volts),
     rise: travel(raised.deflection(tip, from_stop), tip),
     drop: travel(max(lowered.sag(tip, on_lowered), raised.sag(tip, on_raised)), tip),
