@@ -1,6 +1,7 @@
 // Compares the search with a model that assesses every design in full, and then applies the rules
 // in NOTES.md one after another.
-import ./helpers { Notch, between, is_close, sample_job }
+import ./helpers { Notch, between, first_design, is_close, sample_job }
+import ./job { Sheet }
 
 // Small enough to assess every design. That's quicker without the tolerances that matter least.
 fn small_job() -> Job {
@@ -176,6 +177,27 @@ test "ties go to less ceramic, then fewer volts, then a lower stack" {
 
   job.ceramics[1].sheet.value.thicknesses_mm = [stronger_mm]
   expect describe(checked_best(job, :depth, assess_everything(job)).design) == expected
+}
+
+test "the search passes over a design that only fails between its tolerance cases" {
+  var job = easy_job()
+  job.ceramics = [job.ceramics[1]]
+  job.ceramics[0].sheet.value.thicknesses_mm = [0.15]
+  loose = Sheet { ..job.shims[1], thicknesses_mm: [0.3], thickness_tolerance_mm: 0.15 }
+  job.shims = [
+    Sheet { ..loose, name: "brittle", max_microstrain: 228.0 },
+    Sheet { ..loose, name: "tough", thicknesses_mm: [0.29], thickness_tolerance_mm: 0.16 },
+  ]
+
+  job.supply.step_volts = 156
+  job.cut.length_step_mm = 61.789
+  job.cell.max_depth_mm = 80
+  job.cell.max_height_mm = 30
+
+  in_cases = best_from(job, :height, first_design(job, 61.789, 156), should_climb: false)
+  expect in_cases.shim.name == "brittle"
+  found = checked_best(job, :height, assess_everything(job))
+  expect found.passes() and found.design.shim.name == "tough"
 }
 
 type Pick = Int where 0 <= it <= 2
