@@ -154,7 +154,6 @@ fn survey_row(job: Job, design: Design, row: Row, cases: [Case]) -> RowSurvey {
   for at in 1..cases.size {
     invariant survey.meets_all(job, design)
       == every case in cases[..at] { is_sound_in(job, design, row, case) }
-    invariant survey.travels_in_cases(job, design, row)
 
     survey.merge(survey_case(job, design, tolerances, row, cases[at]))
   }
@@ -214,7 +213,6 @@ fn survey_further(
     invariant survey.meets_all(job, design)
       == (so_far.meets_all(job, design)
         and every done in points[..at] { is_sound_at(job, design, row, done) })
-    invariant survey.travels_as_far(so_far)
 
     survey.merge(survey_point(job, design, row, point))
   }
@@ -240,7 +238,6 @@ fn survey_throughout(job: Job, design: Design, row: Row) -> RowSurvey {
 
   corners = survey_row(job, design, row, all_cases())
   points = peaks(job, design, row, corners) + [nominal]
-  prove points[points.size - 1] == nominal
   prove corners.meets_all(job, design)
     == every case in 0..case_count { is_sound_in(job, design, row, case) }
   survey_further(job, design, row, corners, points)
@@ -377,8 +374,6 @@ proof fn row_needs_no_more_room(
     and part.travels[row].drop <= whole.travels[row].drop
 
   (less, more) = (part.travels[row], whole.travels[row])
-  prove allows(more, travel_in(job, design, row, part.rows[row].rise.point.case))
-  prove allows(more, travel_in(job, design, row, part.rows[row].drop.point.case))
   rounding_keeps_order(less.rise, more.rise)
   rounding_keeps_order(less.drop, more.drop)
 }
