@@ -34,6 +34,16 @@ test "check names each limit that a design misses, and exits with 1" with scenar
   })
 }
 
+// With a soft upper ceramic on a stiff lower one, this design is strained to 614.85 microstrain.
+test "check fails a design that's overstrained when its two ceramics differ" with scenarios {
+  with_tool(() => {
+    thin = "--ceramic PZT-5H --ceramic-mm 0.25 --shim glass-epoxy --shim-mm 0.2"
+    checked = run_command("check job {thin} --length-mm 44.5 --volts 260")
+    expect checked.stdout.lines()[0] == "FAIL: ceramic strain."
+    expect checked.stdout.contains("ceramic strain   614.9")
+  })
+}
+
 test "check refuses a design that can't be built" with scenarios {
   with_tool(() => {
     expect run_command(good_check.replace("PZT-5H", "brass"))
