@@ -26,6 +26,7 @@
 7. A dot never rises past its end stop, and the forces on its pin balance.
 
 ## Other rules
+- A strip's two ceramic layers vary apart, in thickness and in modulus, as do its two glue lines.
 - A lowered dot has to be at or below the surface, with no finger pushing it.
 - Strain is the worst with the dot raised or lowered, from untouched to pressed flat. It leaves out the
   ceramic's own piezoelectric strain, and one limit covers tension and compression.

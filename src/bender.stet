@@ -27,14 +27,14 @@ pub data Behavior {
 
 // The strip's layers, with the voltage across one ceramic, which then tries to shorten.
 fn layers(job: Job, strip: Specimen, driven: Size) -> [Layer; 5] {
-  ceramic = strip.value(:ceramic_modulus) * gigapascal
+  (lower, upper) = (strip.value(:lower_modulus), strip.value(:upper_modulus))
   glue = job.glue.modulus_gpa * gigapascal
   var sandwich = [
-    Layer { thickness: strip.value(:lower_ceramic), modulus: ceramic },
+    Layer { thickness: strip.value(:lower_ceramic), modulus: lower * gigapascal },
     Layer { thickness: strip.value(:lower_glue), modulus: glue },
     Layer { thickness: strip.value(:shim), modulus: strip.value(:shim_modulus) * gigapascal },
     Layer { thickness: strip.value(:upper_glue), modulus: glue },
-    Layer { thickness: strip.value(:upper_ceramic), modulus: ceramic },
+    Layer { thickness: strip.value(:upper_ceramic), modulus: upper * gigapascal },
   ]
 
   field = strip.value(:volts) / sandwich[driven].thickness

@@ -14,11 +14,11 @@ fn Model.new(job: Job, strip: Specimen, is_raised: Bool) -> Model {
   shrink = -strip.value(:d31) * 1e-12 * strip.value(:volts)
   var plies = List<Ply>(), bottom = 0.0
   for (mm, gpa, is_driven) in [
-    (strip.value(:lower_ceramic), strip.value(:ceramic_modulus), not is_raised),
+    (strip.value(:lower_ceramic), strip.value(:lower_modulus), not is_raised),
     (strip.value(:lower_glue), F64(job.glue.modulus_gpa), false),
     (strip.value(:shim), strip.value(:shim_modulus), false),
     (strip.value(:upper_glue), F64(job.glue.modulus_gpa), false),
-    (strip.value(:upper_ceramic), strip.value(:ceramic_modulus), is_raised),
+    (strip.value(:upper_ceramic), strip.value(:upper_modulus), is_raised),
   ] {
     free = if is_driven { shrink / (mm / 1e3) } else { 0.0 }
     plies.push(Ply { bottom, top: bottom + mm / 1e3, modulus: gpa * 1e9, free })

@@ -71,24 +71,23 @@ test "a job that can't be read is refused" with scenarios {
 }
 
 // With this step, the only length that fits is the best one, which keeps the search short.
-const one_length = sample_text.replace(`"length_step_mm": 0.5`, `"length_step_mm": 44.5`)
+const one_length = sample_text.replace(`"length_step_mm": 0.5`, `"length_step_mm": 46.5`)
 
 test "design reports a design that check agrees with" with scenarios {
   with_tool(() => {
     expect run_command("design -", input: one_length) == CommandResult { stdout: design_report }
 
-    best = "--ceramic PZT-5H --ceramic-mm 0.25 --shim glass-epoxy --shim-mm 0.2"
-    checked = run_command("check job {best} --length-mm 44.5 --volts 260")
+    best = "--ceramic PZT-5H --ceramic-mm 0.25 --shim glass-epoxy --shim-mm 0.3"
+    checked = run_command("check job {best} --length-mm 46.5 --volts 240")
     expect design_report.cut('\n').1 == checked.stdout
   })
 }
 
 test "design can aim for something else" with scenarios {
   with_tool(() => {
-    output =
-      run_command("design - --least height", input: one_length.replace("44.5", "45.5")).stdout
+    output = run_command("design - --least height", input: one_length).stdout
     expect output.starts_with("Of the designs that pass, this has the least stack height.\n")
-    expect output.contains("stack height     9.597")
+    expect output.contains("stack height     9.779")
   })
 }
 
@@ -110,12 +109,12 @@ test "the nearest miss fits the depth, though a deeper design breaks fewer limit
     write_file("job", shallow.replace(`"length_step_mm": 0.5`, `"length_step_mm": 15`))
     nearest = run_command("design job")
     expect nearest.exit_code == 1
-    expect nearest.stdout.lines()[1] == "FAIL: holding force, ceramic strain."
+    expect nearest.stdout.lines()[1] == "FAIL: ceramic strain, field."
     expect nearest.stdout.contains("Length   30.000 mm")
 
     for deeper in [
       "--ceramic-mm 0.3 --shim glass-epoxy --shim-mm 0.1 --length-mm 43 --volts 290",
-      "--ceramic-mm 0.25 --shim glass-epoxy --shim-mm 0.2 --length-mm 45 --volts 260",
+      "--ceramic-mm 0.3 --shim glass-epoxy --shim-mm 0.2 --length-mm 45 --volts 280",
     ] {
       expect run_command("check job --ceramic PZT-5H {deeper}").stdout.lines()[0]
         == "FAIL: stack depth."

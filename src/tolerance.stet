@@ -2,23 +2,26 @@
 import ./design { Design, Row }
 import ./job { Job, Mm, Percent }
 
-pub table Factor  | label: Str        | unit: Str {
-  upper_ceramic   | "upper ceramic"   | "mm"
-  upper_glue      | "upper glue"      | "mm"
-  shim            | "shim"            | "mm"
-  lower_glue      | "lower glue"      | "mm"
-  lower_ceramic   | "lower ceramic"   | "mm"
-  width           | "width"           | "mm"
-  reach           | "clamp to pin"    | "mm"
-  ceramic_modulus | "ceramic modulus" | "GPa"
-  shim_modulus    | "shim modulus"    | "GPa"
-  d31             | "d31"             | "pm/V"
-  volts           | "drive"           | "V"
-  rest_height     | "rest height"     | "mm"
-  stop_height     | "end stop"        | "mm"
+// The two ceramics are separate pieces, so they vary apart. One d31 does for both, since only one
+// of them is driven at a time.
+pub table Factor | label: Str      | unit: Str {
+  upper_ceramic  | "upper ceramic" | "mm"
+  upper_glue     | "upper glue"    | "mm"
+  shim           | "shim"          | "mm"
+  lower_glue     | "lower glue"    | "mm"
+  lower_ceramic  | "lower ceramic" | "mm"
+  width          | "width"         | "mm"
+  reach          | "clamp to pin"  | "mm"
+  upper_modulus  | "upper modulus" | "GPa"
+  shim_modulus   | "shim modulus"  | "GPa"
+  lower_modulus  | "lower modulus" | "GPa"
+  d31            | "d31"           | "pm/V"
+  volts          | "drive"         | "V"
+  rest_height    | "rest height"   | "mm"
+  stop_height    | "end stop"      | "mm"
 }
 
-pub const factor_count = 13
+pub const factor_count = 14
 pub const case_count = 1 << factor_count
 
 // A tolerance case has a bit for each factor, which is set if that factor is at its high end.
@@ -99,7 +102,8 @@ fn band(job: Job, design: Design, row: Row, factor: Factor) -> Band {
     :shim => plus_or_minus(design.shim_mm, design.shim.thickness_tolerance_mm)
     :width => plus_or_minus(job.cut.width_mm, job.cut.width_tolerance_mm)
     :reach => plus_or_minus(design.reach(job, row), job.cut.length_tolerance_mm)
-    :ceramic_modulus => within_percent(ceramic.modulus_gpa, ceramic.modulus_tolerance_percent)
+    :upper_modulus | :lower_modulus =>
+      within_percent(ceramic.modulus_gpa, ceramic.modulus_tolerance_percent)
     :shim_modulus => within_percent(design.shim.modulus_gpa, design.shim.modulus_tolerance_percent)
     :d31 => within_percent(design.ceramic.d31_pm_per_v, design.ceramic.d31_tolerance_percent)
     :volts => within_percent(F64(design.volts), job.supply.tolerance_percent)

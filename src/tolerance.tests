@@ -5,9 +5,9 @@ test "the first case has every factor low, and the last has every factor high" {
   tolerances = Tolerances(job, sample_design(job), 2)
 
   expect tolerances.specimen(0).values
-    == [0.24, 0.005, 0.095, 0.005, 0.24, 2.75, 44.8, 58.9, 99.75, 288.0, 271.6, 0.3, 0.72]
+    == [0.24, 0.005, 0.095, 0.005, 0.24, 2.75, 44.8, 58.9, 99.75, 58.9, 288.0, 271.6, 0.3, 0.72]
   expect tolerances.specimen(case_count - 1).values
-    == [0.26, 0.015, 0.105, 0.015, 0.26, 2.85, 45.2, 65.1, 110.25, 352.0, 288.4, 0.4, 0.78]
+    == [0.26, 0.015, 0.105, 0.015, 0.26, 2.85, 45.2, 65.1, 110.25, 65.1, 352.0, 288.4, 0.4, 0.78]
 }
 
 // Some of the sample's tolerances are equal, which would hide a factor that took another's.
@@ -18,8 +18,8 @@ test "each factor has its own value and its own tolerance" {
   job.pin.rest_tolerance_mm = 0.07
   tolerances = Tolerances(job, sample_design(job), 3)
 
-  middles = [0.25, 0.01, 0.1, 0.01, 0.25, 2.8, 47.5, 62.0, 105.0, 320.0, 280.0, 0.35, 0.75]
-  margins = [0.01, 0.003, 0.005, 0.003, 0.01, 0.05, 0.2, 3.1, 21.0, 32.0, 8.4, 0.07, 0.03]
+  middles = [0.25, 0.01, 0.1, 0.01, 0.25, 2.8, 47.5, 62.0, 105.0, 62.0, 320.0, 280.0, 0.35, 0.75]
+  margins = [0.01, 0.003, 0.005, 0.003, 0.01, 0.05, 0.2, 3.1, 21.0, 3.1, 32.0, 8.4, 0.07, 0.03]
   for index, factor in Factor.all {
     expect is_close(tolerances.specimen_at(nominal).value(factor), middles[index])
     for other, value in tolerances.specimen(1 << index).values {
