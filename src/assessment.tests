@@ -379,6 +379,50 @@ test "the highest peak is found, though it's far from the worst case" {
   )
 }
 
+// Its shim has one peak of strain by the pin, and a higher one at the clamp of a different strip.
+const hidden_peak = Workshop {
+  ceramic: 2,
+  shim: 9,
+  glue: 10,
+  ceramic_modulus: 1,
+  shim_modulus: 9,
+  glue_modulus: 16,
+  d31: 3,
+  volts: 10,
+  width: 10,
+  length: 5,
+  overhang: 12,
+  stop: 10,
+  slack: Slack {
+    ceramic: 18,
+    shim: 5,
+    glue: 18,
+    ceramic_modulus: 7,
+    shim_modulus: 11,
+    d31: 1,
+    volts: 6,
+    width: 4,
+    length: 1,
+    rest: 12,
+    stop: 13,
+  },
+}
+
+test "a shim fails at its highest peak of strain, though a lower one is within its limit" {
+  var job = hidden_peak.job()
+  job.pin.rest_height_mm = 0.191
+  job.pin.drag_mn = 0.31
+  job.reading.min_holding_force_mn = 0.001
+  job.ceramics[0].sheet.value.max_microstrain = 1e6
+  job.ceramics[0].max_field_v_per_mm = 1e6
+  job.cell.max_height_mm = 1000
+  job.cell.width_mm = 10
+  job.shims[0].max_microstrain = 4140.0
+  expect failures(assess(job, hidden_peak.design(job))) == []
+  job.shims[0].max_microstrain = 4139.0
+  expect failures(assess(job, hidden_peak.design(job))) == ["shim_strain"]
+}
+
 // The sample, with no tolerance but that of a glass-epoxy shim, which is 0.3 ± 0.15 mm.
 fn loose_shim_job() -> Job {
   var job = sample_job()
