@@ -4,7 +4,7 @@ import ./helpers {
 }
 import ./job { Glue, Sheet }
 import ./laminate { Beam, Layer, Load }
-import ./tolerance { Specimen, factor_count }
+import ./tolerance { Factor, Specimen, factor_count }
 
 fn failures(assessment: Assessment) -> List<Text> {
   Measure.all.filter(measure => not assessment.meets(measure)).map(measure => "{measure.name}")
@@ -210,6 +210,32 @@ fn expect_no_worse_nearby(survey: RowSurvey, job: Job, tolerances: Tolerances, i
   }
 }
 
+// Takes each extreme's strip, and tries its main layers on a grid, to see past the nearest peak.
+fn expect_no_worse_layers(survey: RowSurvey, job: Job, tolerances: Tolerances) {
+  var strips = List<Specimen>()
+  for extreme in survey.extremes[..] + [survey.rise, survey.drop] {
+    strips.push_unique(tolerances.specimen_at(extreme.point))
+  }
+
+  for factor in [
+    Factor.upper_ceramic,
+    :shim,
+    :lower_ceramic,
+    :upper_modulus,
+    :shim_modulus,
+    :lower_modulus,
+  ] {
+    band = tolerances.bands[Int(factor)]
+    strips = strips.flat_map(strip => [0, 7, 20].map(notch => {
+      var moved = strip
+      moved.values[Int(factor)] = between(band.low, band.high, notch)
+      moved
+    }))
+  }
+
+  for strip in strips { expect_covered(survey, job, strip, is_wide: true) }
+}
+
 fn check_between_cases(ceramic: Notch, shim: Notch, length: Notch, volts: Notch, is_brass: Bool) {
   job = sample_job()
   design = Design {
@@ -256,6 +282,7 @@ test "no strip within wide tolerances is worse than the survey says" (
   survey = survey_throughout(job, design, row)
   tolerances = Tolerances(job, design, row)
   expect_no_worse_nearby(survey, job, tolerances, is_wide: true)
+  expect_no_worse_layers(survey, job, tolerances)
   for notches in others {
     var strip = Specimen { values: [0.0; factor_count] }
     for factor, band in tolerances.bands {
@@ -365,18 +392,63 @@ const hard_workshops: List<Workshop> = [
     min_height: 3,
     slack: Slack { ceramic: 8, shim: 9, glue: 12, ceramic_modulus: 19, d31: 4, volts: 11, rest: 6 },
   },
+  Workshop {
+    ceramic: 13,
+    shim: 16,
+    glue: 18,
+    ceramic_modulus: 15,
+    shim_modulus: 2,
+    glue_modulus: 9,
+    d31: 3,
+    volts: 10,
+    length: 18,
+    drag: 9,
+    rest: 10,
+    slack: Slack {
+      ceramic: 11,
+      shim: 15,
+      glue: 2,
+      ceramic_modulus: 10,
+      shim_modulus: 19,
+      d31: 2,
+      volts: 20,
+      width: 1,
+      length: 10,
+      rest: 16,
+    },
+  },
+  Workshop {
+    ceramic: 9,
+    shim: 17,
+    glue: 3,
+    ceramic_modulus: 16,
+    shim_modulus: 10,
+    glue_modulus: 4,
+    d31: 13,
+    volts: 13,
+    length: 13,
+    overhang: 17,
+    rest: 9,
+    slack: Slack {
+      ceramic: 3,
+      shim: 15,
+      glue: 10,
+      ceramic_modulus: 18,
+      shim_modulus: 17,
+      d31: 8,
+      volts: 20,
+    },
+  },
 ]
 
 test "the highest peak is found, though it's far from the worst case" {
   (workshop, row) = (each(hard_workshops), each(0..row_count))
   job = workshop.job()
   design = workshop.design(job)
-  expect_no_worse_nearby(
-    survey_throughout(job, design, row),
-    job,
-    Tolerances(job, design, row),
-    is_wide: true,
-  )
+  survey = survey_throughout(job, design, row)
+  tolerances = Tolerances(job, design, row)
+  expect_no_worse_nearby(survey, job, tolerances, is_wide: true)
+  expect_no_worse_layers(survey, job, tolerances)
 }
 
 // Its shim has one peak of strain by the pin, and a higher one at the clamp of a different strip.
