@@ -1,6 +1,6 @@
 // Tries a design in its tolerance cases and between them, and decides whether it passes.
-import ./bender { Behavior, solve }
-import ./climb { highest_peak }
+import ./bender { Behavior, gauges, solve }
+import ./climb { highest_peak, only_peak }
 import ./design { Design, Row, row_count }
 import ./job { Job, Mm }
 import ./limits { Dimension, Measure }
@@ -177,7 +177,17 @@ fn peaks(job: Job, design: Design, row: Row, survey: RowSurvey) -> List<Point> {
   free = tolerances.free_factors()
 
   // A strip can be strained most where it's weakest, so each worst case is a hint for the others.
-  hints = survey.deciding_cases().map(case => Point { case })
+  var hints = survey.deciding_cases().map(case => Point { case })
+
+  // The gauge that reads highest hides the others' slopes from a climb, so each is climbed alone.
+  strained = gauges().map(gauge => {
+    only_peak(free, point => gauge.reading(job, tolerances.specimen_at(point)))
+  })
+
+  for strain in [Measure.ceramic_strain, :shim_strain] {
+    worst = strained.max_by(point => strain.value(solve_at(job, tolerances, point)))
+    hints.push(worst else panic("there's always a gauge"))
+  }
 
   // The other measures are worst where the strip is thinnest or curls least, which is in a case.
   peaked = [Measure.dot_height, :holding_force, :ceramic_strain, :shim_strain]

@@ -293,6 +293,38 @@ test "no strip within wide tolerances is worse than the survey says" (
   }
 }
 
+// Its rise has two peaks, and the higher is where the shim is stiff and the lower ceramic soft.
+const twin_rise = Workshop {
+  ceramic: 9,
+  shim: 17,
+  glue: 3,
+  ceramic_modulus: 16,
+  shim_modulus: 10,
+  glue_modulus: 4,
+  d31: 13,
+  volts: 13,
+  width: 7,
+  length: 13,
+  overhang: 17,
+  drag: 8,
+  rest: 9,
+  stop: 5,
+  skin: 19,
+  press: 3,
+  slack: Slack {
+    ceramic: 3,
+    shim: 15,
+    glue: 10,
+    ceramic_modulus: 18,
+    shim_modulus: 17,
+    d31: 8,
+    volts: 20,
+    width: 16,
+    rest: 11,
+    stop: 14,
+  },
+}
+
 // Generated jobs in which a simpler climb fell short.
 const hard_workshops: List<Workshop> = [
   Workshop { ceramic: 4, shim: 1, volts: 20, length: 10, rest: 18, slack: Slack { ceramic: 20 } },
@@ -417,28 +449,7 @@ const hard_workshops: List<Workshop> = [
       rest: 16,
     },
   },
-  Workshop {
-    ceramic: 9,
-    shim: 17,
-    glue: 3,
-    ceramic_modulus: 16,
-    shim_modulus: 10,
-    glue_modulus: 4,
-    d31: 13,
-    volts: 13,
-    length: 13,
-    overhang: 17,
-    rest: 9,
-    slack: Slack {
-      ceramic: 3,
-      shim: 15,
-      glue: 10,
-      ceramic_modulus: 18,
-      shim_modulus: 17,
-      d31: 8,
-      volts: 20,
-    },
-  },
+  twin_rise,
 ]
 
 test "the highest peak is found, though it's far from the worst case" {
@@ -449,6 +460,11 @@ test "the highest peak is found, though it's far from the worst case" {
   tolerances = Tolerances(job, design, row)
   expect_no_worse_nearby(survey, job, tolerances, is_wide: true)
   expect_no_worse_layers(survey, job, tolerances)
+}
+
+test "the highest rise is found, though two moduli have to change to reach it" {
+  job = twin_rise.job()
+  expect survey_throughout(job, twin_rise.design(job), 0).rise.value.to_fixed(4) == "0.3109"
 }
 
 // Its shim has one peak of strain by the pin, and a higher one at the clamp of a different strip.

@@ -1,7 +1,7 @@
 // What one strip does to its dot, raised and lowered.
 import ./contact { Fingertip, Lift }
 import ./job { Job }
-import ./laminate { Beam, Layer, Load }
+import ./laminate { Beam, Layer, Load, site_count }
 import ./tolerance { Specimen }
 
 const gigapascal = 1e6  // in mN/mm²
@@ -12,6 +12,9 @@ const microstrain = 1e-6
 const lower_ceramic = 0
 const shim = 2
 const upper_ceramic = 4
+
+// The layers that have a limit on their strain.
+const limited_layers = [lower_ceramic, shim, upper_ceramic]
 
 pub data Behavior {
   dot_height: F64,      // in mm, under the reading finger
@@ -52,6 +55,36 @@ fn lift(job: Job, strip: Specimen, beam: Beam) -> Lift {
   }
 }
 
+// A firm touch presses any dot flat, so that's the heaviest load, however lightly people read.
+fn heaviest_load(spring: Lift, reach: F64) -> Load {
+  Load { force: max(spring.load_below(0.0), spring.drag), at: reach }
+}
+
+// Reads tension or compression at one site in one layer, while one ceramic is driven. A strip's
+// strains are the highest of these readings.
+pub type Gauge { driven: Size, layer: Size, site: Size, sign: F64 }
+
+pub fn gauges() -> List<Gauge> {
+  var found = List<Gauge>()
+  for driven in [lower_ceramic, upper_ceramic] {
+    for layer in limited_layers {
+      for site in 0..site_count {
+        for sign in [1.0, -1.0] { found.push(Gauge { driven, layer, site, sign }) }
+      }
+    }
+  }
+
+  found
+}
+
+// In microstrain.
+pub fn Gauge.reading(self, job: Job, strip: Specimen) -> F64 {
+  sandwich = layers(job, strip, @driven)
+  beam = Beam(sandwich, strip.value(:width))
+  load = heaviest_load(lift(job, strip, beam), strip.value(:reach))
+  @sign * beam.strains(@layer, load)[@site] / microstrain
+}
+
 // The clamp stays still, so a travel is never negative. A strip that's too limp to carry its pin
 // hangs down by its own length, where beam theory would let it sag without limit.
 fn travel(moved: F64, length: F64) -> F64 { moved.clamp(0.0, length) }
@@ -74,12 +107,11 @@ pub inline fn solve(job: Job, strip: Specimen) -> Behavior {
   up = lift(job, strip, raised)
   down = lift(job, strip, lowered)
 
-  // A firm touch presses any dot flat, so that's the heaviest load, however lightly people read.
   reach = strip.value(:reach)
-  on_raised = Load { force: max(up.load_below(0.0), up.drag), at: reach }
-  on_lowered = Load { force: max(down.load_below(0.0), down.drag), at: reach }
+  on_raised = heaviest_load(up, reach)
+  on_lowered = heaviest_load(down, reach)
   var strains = [0.0; 5]
-  for layer in [lower_ceramic, shim, upper_ceramic] {
+  for layer in limited_layers {
     peak = max(raised.peak_strain(layer, on_raised), lowered.peak_strain(layer, on_lowered))
     strains[layer] = peak / microstrain
   }

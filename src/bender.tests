@@ -222,3 +222,13 @@ test "the field is that of the thinner ceramic" {
   strip = Tolerances(job, sample_design(job), 0).specimen(each(only_upper_thick, only_lower_thick))
   expect solve(job, strip).field == 271.6 / 0.24
 }
+
+test "a strip's strains are the highest readings of its gauges" (workshop: Workshop, case: Case) {
+  job = workshop.job()
+  strip = Tolerances(job, workshop.design(job), 0).specimen(case)
+  solved = solve(job, strip)
+  for (is_shim, strain) in [(true, solved.shim_strain), (false, solved.ceramic_strain)] {
+    on_layer = gauges().filter(gauge => (gauge.layer == shim) == is_shim)
+    expect on_layer.map(gauge => gauge.reading(job, strip)).max() == strain
+  }
+}

@@ -33,6 +33,11 @@ fn climb(start: Point, first_stride: Int, free: [Factor], badness: fn(Point) -> 
   peak
 }
 
+// For a figure that's smooth enough to have one peak.
+pub fn only_peak(free: [Factor], badness: fn(Point) -> F64) -> Point {
+  climb(nominal, step_count / 2, free, badness).point
+}
+
 // A longer stride would leap back to the peak that's already known.
 const short_stride = step_count / 8
 
@@ -53,6 +58,9 @@ const flips: List<List<Factor>> = Factor.all.map(factor => [factor]) + [
   [:upper_ceramic, :lower_ceramic],
   [:shim, :lower_ceramic],
   [:upper_ceramic, :shim, :lower_ceramic],
+  [:upper_modulus, :shim_modulus],
+  [:upper_modulus, :lower_modulus],
+  [:shim_modulus, :lower_modulus],
 ]
 
 // For a figure that can have several peaks. It also climbs from each hint and from the nominal

@@ -71,21 +71,28 @@ pub fn Beam.sag(self, tip: F64, load: Load) -> F64 {
   -@deflection(if level_at < load.at { level_at } else { tip }, load)
 }
 
-// The largest strain anywhere in one layer, in tension or compression. It leaves out the layer's
-// free strain, which carries no stress.
-pub fn Beam.peak_strain(self, index: Size, load: Load) -> F64 {
+// Strain is linear through a layer and along the beam, so it peaks at one of four sites: on either
+// face, at the clamp or under the load.
+pub const site_count = 4
+
+// A layer's strain at each site, with tension positive. It leaves out the layer's free strain,
+// which carries no stress.
+pub fn Beam.strains(self, index: Size, load: Load) -> [F64; site_count] {
   layer = @layers[index]
   bottom = @layers[..index].sum(below => below.thickness) - @neutral_axis
+  top = bottom + layer.thickness
   at_clamp = @curvature - load.force * load.at / @rigidity
+  [
+    @stretch - at_clamp * bottom - layer.free_strain,
+    @stretch - at_clamp * top - layer.free_strain,
+    @stretch - @curvature * bottom - layer.free_strain,
+    @stretch - @curvature * top - layer.free_strain,
+  ]
+}
 
-  // Strain is linear through the layer and along the beam, so it peaks on a face, and either at the
-  // clamp or under the load.
+// The largest strain anywhere in one layer, in tension or compression.
+pub fn Beam.peak_strain(self, index: Size, load: Load) -> F64 {
   var peak = 0.0
-  for face in [bottom, bottom + layer.thickness] {
-    for curvature in [at_clamp, @curvature] {
-      peak = max(peak, (@stretch - curvature * face - layer.free_strain).abs())
-    }
-  }
-
+  for strain in @strains(index, load) { peak = max(peak, strain.abs()) }
   peak
 }
