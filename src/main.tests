@@ -44,6 +44,16 @@ test "check fails a design that's overstrained when its two ceramics differ" wit
   })
 }
 
+// 240 V and 9% more, across 0.24 mm, is 1090 V/mm.
+test "check passes a field that the supply's tolerance puts exactly on its limit" with scenarios {
+  with_tool(() => {
+    loose = sample_text.replace(`"tolerance_percent": 3`, `"tolerance_percent": 9`)
+    write_file("job", loose.replace("1500", "1090"))
+    checked = run_command(good_check.replace("0.3", "0.25").replace("280", "240"))
+    expect checked.stdout.contains("1090.0  at most 1090 V/mm         ok")
+  })
+}
+
 test "check refuses a design that can't be built" with scenarios {
   with_tool(() => {
     expect run_command(good_check.replace("PZT-5H", "brass"))
