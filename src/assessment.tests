@@ -50,6 +50,32 @@ test "a field that's exactly on its limit passes" {
   }
 }
 
+type Permille = Int where 0 <= it <= 990
+type Micrometres = Int where 50 <= it <= 1000
+
+// Each limit is one division of whole numbers, so it's the float that a job's exact figure reads
+// as.
+test "a voltage and a field pass on their limits and fail past them, at any tolerance" (
+  tolerance: Permille,
+  thinnest: Micrometres,
+) {
+  var job = sample_job()
+  job.supply.step_volts = 1
+  job.supply.tolerance_percent = F64(tolerance) / 10.0
+  for volts in 5..=500 by 5 {
+    millivolts = volts * (1000 + tolerance)
+    for short_by in [0, 1] {
+      job.supply.max_volts = (millivolts - short_by) / 1000
+      job.ceramics[1].max_field_v_per_mm = F64(millivolts - short_by) / F64(thinnest)
+      design = Design { ..passing_design(job), ceramic_mm: Mm.units(thinnest + 10), volts }
+      strongest = assess_cases(job, design, [1 << Int(Factor.volts)])
+      expect strongest.meets(:field) == (short_by == 0)
+      expect strongest.meets(:volts) == (millivolts <= job.supply.max_volts * 1000)
+      expect strongest.worst(:volts).value == F64(millivolts) / 1000.0
+    }
+  }
+}
+
 test "a dot that can't be lowered fails, however well it's held up" {
   var job = sample_job()
   job.pin.rest_height_mm = 0.55
