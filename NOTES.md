@@ -31,6 +31,7 @@
 - Strain is the worst with the dot raised or lowered, from untouched to pressed flat. It leaves out the
   ceramic's own piezoelectric strain, and one limit covers tension and compression.
 - A value that's exactly on its limit passes. Worst figures are printed rounded toward the bad side.
+- The voltage is judged to the nearest microvolt.
 - A worst figure, and the strip that the report shows for it, may lie between the tolerance cases.
 - A strip that's narrower than its widest is set against the gap between the piles.
 - A strip's room to rise counts on the end stop, so strips mustn't be driven without their pins.

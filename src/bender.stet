@@ -89,10 +89,13 @@ pub fn Gauge.reading(self, job: Job, strip: Specimen) -> F64 {
 // hangs down by its own length, where beam theory would let it sag without limit.
 fn travel(moved: F64, length: F64) -> F64 { moved.clamp(0.0, length) }
 
-// Dividing by micrometres keeps 290 V over 0.29 mm at exactly 1000 V/mm, which may be the limit.
+fn microvolts(strip: Specimen) -> F64 { (strip.value(:volts) * 1e6).round() }
+
+// Dividing whole microvolts by whole nanometres keeps 261.6 V over 0.24 mm at exactly 1090 V/mm,
+// which may be the limit.
 fn strongest_field(strip: Specimen) -> F64 {
   thinner = min(strip.value(:upper_ceramic), strip.value(:lower_ceramic))
-  strip.value(:volts) * 1000.0 / (thinner * 1000.0)
+  microvolts(strip) / (thinner * 1e6).round()
 }
 
 // It's inline so that a survey's loop can solve several cases at once, which doubles its speed.
@@ -126,7 +129,7 @@ pub inline fn solve(job: Job, strip: Specimen) -> Behavior {
     ceramic_strain: max(strains[lower_ceramic], strains[upper_ceramic]),
     shim_strain: strains[shim],
     field: strongest_field(strip),
-    volts: strip.value(:volts),
+    volts: microvolts(strip) / 1e6,
     rise: travel(raised.deflection(tip, from_stop), tip),
     drop: travel(max(lowered.sag(tip, on_lowered), raised.sag(tip, on_raised)), tip),
   }
