@@ -37,6 +37,9 @@ fn show(assessment: Assessment) -> u8 {
 }
 
 fn run(command: Command) -> u8 {
+  // Every command ends with a report, and with that report's exit code.
+  claim if succeeds { last show returned result }
+
   match command {
     :design(file, options) => {
       job = read_job(file)
