@@ -8,6 +8,11 @@
   every combination. A strip between those cases can be worse, so the program also searches there,
   and a design fails on any strip that it finds. With very wide tolerances it can miss the worst one.
   Should a job with such tolerances be refused instead?
+- **Does a pin fall by its own weight?** The job gives its weight and friction as one figure, and the
+  program assumes that a lowered pin follows its strip down. If friction can exceed the weight, a dot
+  could stay up in a design that passes. Should the job give the two apart?
+- **Should a strip that bends far fail?** The model only suits small deflections, but nothing limits
+  them except the cell's height. Given the room, a 250 mm strip that drops 65 mm passes.
 - **May rows use different laminates?** The program cuts all eight strips from one, which is cheaper
   to make. They stand in two piles of four on one clamp, each a dot pitch longer than the one above.
 - **Which passing design is best?** The display has to be affordable and the spec gives no prices,
@@ -33,6 +38,7 @@
 - A value that's exactly on its limit passes. Worst figures are printed rounded toward the bad side.
 - The voltage is judged to the nearest microvolt.
 - A worst figure, and the strip that the report shows for it, may lie between the tolerance cases.
+- The report's weakest strip is the one with the least holding force, or the lowest dot if that's 0.
 - A strip that's narrower than its widest is set against the gap between the piles.
 - A strip's room to rise counts on the end stop, so strips mustn't be driven without their pins.
 - The stack's height includes a clearance above and below, and its width one before the next cell.
