@@ -1,22 +1,9 @@
 # Notes
 
 ## Open questions
-- **How are the strips driven?** The spec doesn't say. The program takes the usual braille
-  arrangement: two ceramic layers glued to a shim, with the voltage across one layer at a time,
-  along its poling. The upper layer raises the dot and the lower one drops it.
-- **What is a tolerance case?** The program puts each toleranced quantity at its low or high end, in
-  every combination. A strip between those cases can be worse, so the program also searches there,
-  and a design fails on any strip that it finds. With very wide tolerances it can miss the worst one.
-  Should a job with such tolerances be refused instead?
-- **Does a pin fall by its own weight?** The job gives its weight and friction as one figure, and the
-  program assumes that a lowered pin follows its strip down. If friction can exceed the weight, a dot
-  could stay up in a design that passes. Should the job give the two apart?
-- **Should a strip that bends far fail?** The model only suits small deflections, but nothing limits
-  them except the cell's height. Given the room, a 250 mm strip that drops 65 mm passes.
-- **May rows use different laminates?** The program cuts all eight strips from one, which is cheaper
-  to make. They stand in two piles of four on one clamp, each a dot pitch longer than the one above.
-- **Which passing design is best?** The display has to be affordable and the spec gives no prices,
-  so by default it's the one that uses the least ceramic.
+- **Should a piece be allowed twice the length tolerance?** A piece is allowed its cut length plus one
+  `length_tolerance_mm`, as the owner asked. The stack leaves room for two, since the clamp's face and
+  the tip can each be off. If both errors come from the saw, a lane that fits exactly could be short.
 
 ## Rules that must always hold
 1. Each of the cell's eight dots gets exactly one strip.
@@ -27,10 +14,22 @@
 4. A design passes only if its strongest tolerance case stays within the limits on strain, field and
    voltage.
 5. A design passes only if its stack fits in the space behind the cell.
-6. The search never recommends a design that fails, and never misses a better one that passes.
+6. The search never recommends a design that fails, and never misses a better one that passes. With an
+   order, it chooses among those that can also be cut.
 7. A dot never rises past its end stop, and the forces on its pin balance.
+8. A cutting plan yields exactly the pieces needed, each inside its trimmed sheet and a kerf from every
+   other.
+9. Nothing is ever ordered for a design that fails.
+10. With `--least cost`, no design that passes and can be cut costs less than the one chosen.
 
 ## Other rules
+- One ceramic layer is driven at a time, along its poling. The upper one raises the dot, and the lower
+  one drops it.
+- All eight strips are cut from one laminate. They stand in two piles of four on one clamp, each a dot
+  pitch longer than the one above.
+- A design fails on any bad strip that's found, in the tolerance cases or by the climb between them. No
+  job is refused for having wide tolerances.
+- A pin's weight and friction are one figure, and there's no limit on how far a strip may bend.
 - A strip's two ceramic layers vary apart, in thickness and in modulus, as do its two glue lines.
 - A lowered dot has to be at or below the surface, with no finger pushing it.
 - Strain is the worst with the dot raised or lowered, from untouched to pressed flat. It leaves out the
@@ -48,3 +47,22 @@
   proportion. So `check` may find a longer design that breaks fewer.
 - `check` only takes stocked thicknesses, but its length and voltage needn't be on the job's steps.
 - A job is refused if, whatever the design, a pin would hit another strip or not stand on its own.
+
+With an order:
+- Each of the four cut lengths needs two strips a cell, plus the spare percentage, rounded up for each
+  length. A strip takes two ceramic pieces and one shim piece.
+- A piece is allowed its cut length plus the length tolerance, and the strip's width plus the width
+  tolerance. The plan prints the cut length.
+- A sheet loses its edge on all four sides, and is sawn into lanes one piece wide, all along or all
+  across. A kerf lies between lanes and between pieces, but not at the trimmed edge. An exact fit fits.
+- Pieces go longest first, each into the first lane with room, and lanes fill sheets in order. The
+  direction is the one that needs fewer sheets, and along on a tie.
+- All of a material comes from one entry: the cheapest that can yield every piece, and the first listed
+  on a tie. Sheets on hand are free, and the rest are bought whole. A cell's cost is rounded up.
+- A mistake in the order is refused with exit code 2, even if the design would fail. An entry is a
+  mistake if the job doesn't stock its name and thickness, as that kind of material.
+- An order's lists may be empty, or repeat a sheet. A sheet's sides are at least 0.001 mm.
+- If the design fails, or none passes, the output is the same as without the order, where `--least cost`
+  counts as the default goal.
+- If `check`'s design passes but can't be cut, or designs pass but none can be cut, there's no report
+  and the exit code is 2. `check` names each material that no listed sheet fits.
