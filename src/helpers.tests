@@ -2,10 +2,15 @@
 import format
 import ./design { Design }
 import ./job { Ceramic, Cut, Finger, Glue, Job, Mm, Pin, Reading, Sheet, parse_job }
+import ./order { Order, parse_order }
 
 pub const sample_text: Str = embed "../examples/library.json"
 
 pub fn sample_job() -> Job { parse_job(sample_text) }
+
+pub const sample_order_text: Str = embed "../examples/order.json"
+
+pub fn sample_order() -> Order { parse_order(sample_order_text, sample_job()) }
 
 // Whether two numbers are the same but for rounding.
 pub fn is_close(actual: F64, expected: F64) -> Bool {

@@ -122,10 +122,33 @@ pub fn Job.min_length(self) -> Mm {
 
 pub data InvalidInput { message: Text }
 
-pub fn parse_job(text: Str) -> Job {
-  json.decode_strict<Job>(text) catch e {
+pub fn Sheet.check_stocked(self, thickness: Length) {
+  if @thicknesses_mm.has(thickness) { return }
+  stocked = @thicknesses_mm.map(mm => "{mm}").join(", ")
+  fail InvalidInput { message: "{@name} isn't stocked at {thickness} mm, only at {stocked}" }
+}
+
+pub fn Job.ceramic_named(self, name: Str) -> read Ceramic {
+  from self
+
+  @ceramics.first_where(stocked => stocked.sheet.value.name == name)
+    else fail InvalidInput { message: "the stock has no ceramic named {name}" }
+}
+
+pub fn Job.shim_named(self, name: Str) -> read Sheet {
+  from self
+
+  @shims.first_where(stocked => stocked.name == name)
+    else fail InvalidInput { message: "the stock has no shim named {name}" }
+}
+
+// Reads JSON with no unknown fields, and says where any mistake is.
+pub fn parse_strictly<T: Json + Owned>(text: Str) -> T {
+  json.decode_strict<T>(text) catch e {
     line = e.offset.map(offset => "line {scan.position(text, offset).line}: ") else ""
     field = if e.path.is_empty() { "" } else { "{e.path}: " }
     fail InvalidInput { message: "{line}{field}{e.reason}" }
   }
 }
+
+pub fn parse_job(text: Str) -> Job { parse_strictly<Job>(text) }
