@@ -75,6 +75,8 @@ pub type Plan {
 }
 
 fn plan_in(direction: Direction, order: Order, entry: Entry, pieces: Pieces) -> Plan? {
+  from order, entry
+
   (lane_side, other_side) = match direction {
     :along => (entry.length_mm, entry.width_mm)
     :across => (entry.width_mm, entry.length_mm)
@@ -96,6 +98,8 @@ fn plan_in(direction: Direction, order: Order, entry: Entry, pieces: Pieces) -> 
 
 // Takes the direction that needs fewer sheets. Returns none if the longest piece fits neither way.
 pub fn plan_cuts(order: Order, entry: Entry, pieces: Pieces) -> Plan? {
+  from order, entry
+
   along = plan_in(:along, order, entry, pieces) else return plan_in(:across, order, entry, pieces)
   across = plan_in(:across, order, entry, pieces) else return along
   if across.sheets < along.sheets { across } else { along }

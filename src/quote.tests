@@ -1,0 +1,71 @@
+import ./helpers { passing_design, sample_job, sample_order }
+import ./job { Mm }
+import ./order { Cells, SparePercent }
+
+test "the spares are the fewest that make up their percentage" (cells: Cells, spare: SparePercent) {
+  strips = strips_needed(Order { ..sample_order(), cells, spare_percent: spare })
+  spares = strips - 2 * cells
+  expect (spares - 1) * 100 < 2 * cells * spare <= spares * 100
+}
+
+test "a piece is allowed its tolerances, and a strip takes two of ceramic and one of shim" {
+  job = sample_job()
+  (material, count) = each((Material.ceramic, 176), (Material.shim, 88))
+  expect pieces_needed(job, sample_order(), passing_design(job), material)
+    == Pieces { lengths: [59.2, 61.7, 64.2, 66.7], width: 2.85, count }
+}
+
+// The passing design takes 31 of these.
+fn square(price: Money, on_hand: Int) -> Entry {
+  Entry { name: "PZT-5H", thickness_mm: 0.3, length_mm: 72, width_mm: 72, price, on_hand }
+}
+
+// Which of these entries the passing design's ceramic comes from, and what that costs.
+fn bought_from(ceramics: [Entry]) -> (Int, Money)? {
+  (job, order) = (sample_job(), Order { ..sample_order(), ceramics })
+  plan = try cheapest_plan(job, order, passing_design(job), :ceramic)
+  (try ceramics.find(plan.entry), cost_of(plan))
+}
+
+test "sheets on hand are free, and those left over earn nothing" {
+  (on_hand, cost) = each((0, Money(3.1)), (30, Money(0.1)), (31, Money(0)), (100_000, Money(0)))
+  expect bought_from([square(0.1, on_hand)]) == (0, cost)
+}
+
+test "the entry that costs least in all is taken, though its sheets are dearer" {
+  expect bought_from([square(10, 0), square(300, 30), square(10.01, 1)]) == (1, Money(300))
+
+  large = Entry { ..square(300, 0), length_mm: 600, width_mm: 600 }
+  expect bought_from([square(10, 0), large]) == (1, Money(300))
+}
+
+test "the first listed wins a tie" {
+  expect bought_from([square(2, 0), square(31, 30), square(1, 0)]) == (1, Money(31))
+  expect bought_from([square(9, 31), square(0, 0)]) == (0, Money(0))
+}
+
+test "a free sheet is no use if it's too short, or of another material or thickness" {
+  useless = each(
+    Entry { ..square(0, 0), length_mm: 68.699, width_mm: 68.699 },
+    Entry { ..square(0, 0), name: "PZT-5A" },
+    Entry { ..square(0, 0), thickness_mm: 0.25 },
+  )
+
+  expect bought_from([useless]) is none
+  expect bought_from([useless, square(1, 0), useless]) == (1, Money(31))
+}
+
+test "a quote needs both materials, and adds them up" {
+  (job, order) = (sample_job(), sample_order())
+  design = passing_design(job)
+  expect quote_for(job, order, design)?.total() == Money(59_110)
+  expect quote_for(job, Order { ..order, ceramics: [] }, design) is none
+  expect quote_for(job, Order { ..order, shims: [] }, design) is none
+}
+
+test "the dearest order is exact" {
+  narrow = Entry { ..square(999_999.99, 0), width_mm: Mm(4.85) }
+  job = sample_job()
+  order = Order { ..sample_order(), cells: 1000, spare_percent: 100, ceramics: [narrow] }
+  expect quote_for(job, order, passing_design(job))?.total() == Money(32_000_016_270)
+}
