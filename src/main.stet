@@ -5,34 +5,68 @@ import system
 import ./assessment { Assessment, assess }
 import ./choice { Choice }
 import ./job { InvalidInput, Job, parse_job }
+import ./order { Order, parse_order }
+import ./quote { Material, Quote, cheapest_plan, quote_for }
 import ./report
 import ./search { Goal, best_design }
 
 // Sizes the piezoelectric strips that lift a braille cell's eight dots.
 type Command =
-  | design(job: cli.FileOrDash, Search)  // search the stock for the best design
-  | check(job: cli.FileOrDash, Choice)   // solve and judge a design of your own
+  | design(job: cli.FileOrDash, Search)          // search the stock for the best design
+  | check(job: cli.FileOrDash, Choice, Pricing)  // solve and judge a design of your own
 
 data Search {
   least: Goal = :ceramic,  // what to have as little of as possible
 }
 
+data Pricing {
+  order: cli.File?,  // price a whole display from the sheets in this file, and plan its cutting
+}
+
 Command is cli.Cli
 Search is cli.Cli { least as "--least" }
+Pricing is cli.Cli { order as "--order FILE" }
 
-fn read_job(file: cli.FileOrDash) -> Job {
-  bytes = io.reader_or_stdin(file.path()).read_all() catch e {
+// Reads standard input if there's no path.
+fn read_text(path: Path?, name: Str) -> Text {
+  bytes = io.reader_or_stdin(path).read_all() catch e {
     fail InvalidInput { message: "{e.unquoted()}" }
   }
 
-  text = bytes.utf8() else fail InvalidInput { message: "{file.text()}: isn't UTF-8" }
+  bytes.into_text() else fail InvalidInput { message: "{name}: isn't UTF-8" }
+}
+
+fn read_job(file: cli.FileOrDash) -> Job {
+  text = read_text(file.path(), file.text())
   parse_job(text) catch e { fail InvalidInput { message: "{file.text()}: {e.message}" } }
 }
 
-fn show(assessment: Assessment) -> u8 {
+fn read_order(file: cli.File, job: Job) -> Order {
+  text = read_text(file.path(), file.text())
+  parse_order(text, job) catch e { fail InvalidInput { message: "{file.text()}: {e.message}" } }
+}
+
+// Returns none if there's no order or the design fails. Fails if it passes but can't be cut.
+fn sheets_to_order(assessment: Assessment, order: Order?) -> Quote? {
+  from order
+
+  if not assessment.passes() { return none }
+  (job, design, given) = (assessment.job, assessment.design, try order)
+  if quote_for(job, given, design) is some(quote) { return quote }
+
+  uncut = Material.all.filter(material => cheapest_plan(job, given, design, material) is none)
+  names = uncut.map(material => "the {material.name} ({report.stock(design, material)})")
+  fail InvalidInput { message: "no listed sheet fits {names.join(" or ")}" }
+}
+
+fn show(assessment: Assessment, quote: Quote?) -> u8 {
   claim (result == 0) == assessment.passes()
 
   Console.print(report.describe(assessment).trim_end())
+  if quote is some(sheets) {
+    Console.print("\n{report.describe_order(assessment, sheets)}")
+  }
+
   if assessment.passes() { 0 } else { 1 }
 }
 
@@ -50,11 +84,13 @@ fn run(command: Command) -> u8 {
         Console.print("No design passes. This one comes nearest.")
       }
 
-      show(best)
+      show(best, none)
     }
-    :check(file, choice) => {
+    :check(file, choice, options) => {
       job = read_job(file)
-      show(assess(job, choice.design(job)))
+      order = options.order.map(order_file => read_order(order_file, job))
+      checked = assess(job, choice.design(job))
+      show(checked, sheets_to_order(checked, order))
     }
   }
 }

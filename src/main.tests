@@ -1,6 +1,6 @@
 // These tests run the real main on a simulated machine.
 import server/scenarios { CommandResult, run_command, write_file }
-import ./helpers { sample_text }
+import ./helpers { sample_order_text, sample_text }
 
 const check_report: Str = embed "../test/check.out"
 const design_report: Str = embed "../test/design.out"
@@ -8,7 +8,12 @@ const laminate = "--ceramic PZT-5H --ceramic-mm 0.3 --shim brass --shim-mm 0.2"
 const good_check = "check job {laminate} --length-mm 52 --volts 280"
 
 fn with_tool(scene: fn()) {
-  scenarios.run(main, autostart: false, files: [("job", sample_text)], scene)
+  scenarios.run(
+    main,
+    autostart: false,
+    files: [("job", sample_text), ("order", sample_order_text)],
+    scene,
+  )
 }
 
 fn refused(message: Str) -> CommandResult {
@@ -129,5 +134,97 @@ test "the nearest miss fits the depth, though a deeper design breaks fewer limit
       expect run_command("check job --ceramic PZT-5H {deeper}").stdout.lines()[0]
         == "FAIL: stack depth."
     }
+  })
+}
+
+test "check prints the order after a passing design's report" with scenarios {
+  order = """
+    Order: cells 40, strips of each length 88
+    Ceramic: 0.300 mm PZT-5H, sheet 72.000 x 72.000 mm
+      sheets 31, lanes per sheet 23, along
+      lanes 1-176: 1 x 66.500
+      lanes 177-352: 1 x 64.000
+      lanes 353-528: 1 x 61.500
+      lanes 529-704: 1 x 59.000
+      buy 31 at 1900.00: 58900.00
+    Shim: 0.200 mm brass, sheet 300.000 x 150.000 mm
+      sheets 2, lanes per sheet 48, along
+      lanes 1-22: 4 x 66.500
+      lanes 23-44: 4 x 64.000
+      lanes 45-66: 4 x 61.500
+      lanes 67-83: 5 x 59.000
+      lane 84: 3 x 59.000
+      buy 1 at 210.00: 210.00
+    Total: 59110.00, or 1477.75 a cell
+    """
+
+  with_tool(() => {
+    expect run_command("{good_check} --order order")
+      == CommandResult { stdout: "{check_report}\n{order}\n" }
+  })
+}
+
+// The longest piece, and ten lanes, fit the ceramic exactly. Two pieces fit the shim exactly.
+const tight_order: Str = embed "../test/tight_order.json"
+
+test "check plans exact fits, and rounds the spares and a cell's cost up" with scenarios {
+  order = """
+    Order: cells 3, strips of each length 7
+    Ceramic: 0.300 mm PZT-5H, sheet 30.850 x 67.700 mm
+      sheets 6, lanes per sheet 10, across
+      lanes 1-14: 1 x 66.500
+      lanes 15-28: 1 x 64.000
+      lanes 29-42: 1 x 61.500
+      lanes 43-56: 1 x 59.000
+      buy 4 at 100.03: 400.12
+    Shim: 0.200 mm brass, sheet 127.050 x 127.050 mm
+      sheets 1, lanes per sheet 42, along
+      lanes 1-7: 1 x 66.500, 1 x 59.000
+      lanes 8-14: 1 x 64.000, 1 x 61.500
+      buy 0 at 40.00: 0.00
+    Total: 400.12, or 133.38 a cell
+    """
+
+  with_tool(() => {
+    write_file("order", tight_order)
+    expect run_command("{good_check} --order order")
+      == CommandResult { stdout: "{check_report}\n{order}\n" }
+  })
+}
+
+test "check names each material that can't be cut, and prints no report" with scenarios {
+  (ceramic, shim) = ("the ceramic (0.300 mm PZT-5H)", "the shim (0.200 mm brass)")
+  (order, named) = each(
+    (tight_order.replace("67.7", "67.699"), "{ceramic}"),
+    (tight_order.replace("brass", "glass-epoxy"), "{shim}"),
+    (tight_order.replace("0.5", "50"), "{ceramic} or {shim}"),
+  )
+
+  with_tool(() => {
+    write_file("order", order)
+    expect run_command("{good_check} --order order") == refused("no listed sheet fits {named}")
+  })
+}
+
+test "check orders nothing for a design that fails, whether or not it can be cut" with scenarios {
+  with_tool(() => {
+    weak_check = good_check.replace("280", "200")
+    without = run_command(weak_check)
+    expect without.exit_code == 1
+    expect run_command("{weak_check} --order order") == without
+    write_file("order", tight_order.replace("67.7", "67.699"))
+    expect run_command("{weak_check} --order order") == without
+  })
+}
+
+test "an order that can't be read is refused, even if the design fails" with scenarios {
+  with_tool(() => {
+    weak_check = good_check.replace("280", "200")
+    expect run_command("{weak_check} --order lost") == refused("lost: no such file or folder")
+    write_file("order", tight_order.replace("brass", "gold"))
+    expect run_command("{weak_check} --order order")
+      == refused("order: shims[0]: the stock has no shim named gold")
+    write_file("order", [u8(0xff)])
+    expect run_command("{weak_check} --order order") == refused("order: isn't UTF-8")
   })
 }

@@ -1,9 +1,11 @@
-// Words an assessment for the workshop.
+// Words an assessment and its order for the workshop.
 import unicode
 import ./assessment { Assessment, Extreme }
+import ./cutting { Plan, Run }
 import ./design { Design, Row, row_count }
 import ./job { Job }
 import ./limits { Dimension, Measure }
+import ./quote { Material, Quote, cost_of, sheets_to_buy, strips_needed }
 import ./stack { Dot }
 import ./tolerance { Factor, Specimen, Tolerances, case_count }
 
@@ -178,4 +180,43 @@ pub fn describe(assessment: Assessment) -> Text {
     side_view(assessment.job, assessment.design),
     extreme_cases(assessment),
   ].join("\n")
+}
+
+pub fn stock(design: Design, material: Material) -> Text {
+  (name, thickness) = material.stock(design)
+  "{thickness} mm {name}"
+}
+
+fn lane_contents(job: Job, design: Design, run: Run) -> Text {
+  var lengths = List<Text>()
+  for row in reverse 0..row_count {
+    if run.pieces[row] > 0 {
+      lengths.push("{run.pieces[row]} x {design.cut_length(job, row)}")
+    }
+  }
+
+  lengths.join(", ")
+}
+
+fn cutting_plan(job: Job, design: Design, material: Material, plan: Plan) -> Text {
+  size = "{plan.entry.length_mm} x {plan.entry.width_mm} mm"
+  var text = "{material.label}: {stock(design, material)}, sheet {size}\n"
+  text += "  sheets {plan.sheets}, lanes per sheet {plan.lanes_per_sheet}, {plan.direction.name}\n"
+
+  var first = 1
+  for run in plan.runs {
+    lanes = if run.lanes == 1 { "lane {first}" } else { "lanes {first}-{first + run.lanes - 1}" }
+    text += "  {lanes}: {lane_contents(job, design, run)}\n"
+    first += run.lanes
+  }
+
+  text + "  buy {sheets_to_buy(plan)} at {plan.entry.price}: {cost_of(plan)}\n"
+}
+
+pub fn describe_order(assessment: Assessment, quote: Quote) -> Text {
+  (job, design, order) = (assessment.job, assessment.design, quote.ceramic.order)
+  "Order: cells {order.cells}, strips of each length {strips_needed(order)}\n"
+    + cutting_plan(job, design, :ceramic, quote.ceramic)
+    + cutting_plan(job, design, :shim, quote.shim)
+    + "Total: {quote.total()}, or {quote.total().div(order.cells, :up)} a cell"
 }
