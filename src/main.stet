@@ -8,7 +8,7 @@ import ./job { InvalidInput, Job, parse_job }
 import ./order { Order, parse_order }
 import ./quote { Material, Quote, cheapest_plan, quote_for }
 import ./report
-import ./search { Goal, best_design }
+import ./search { Goal, assess_best }
 
 // Sizes the piezoelectric strips that lift a braille cell's eight dots.
 type Command =
@@ -16,15 +16,16 @@ type Command =
   | check(job: cli.FileOrDash, Choice, Pricing)  // solve and judge a design of your own
 
 data Search {
-  least: Goal = :ceramic,  // what to have as little of as possible
-}
+  least: Goal?,      // what to have least of: ceramic by default, or cost with --order
+  order: cli.File?,  // choose a design that can be cut from the sheets in this file, and price it
+} where least != :cost or order is not none, "--least cost needs --order"
 
 data Pricing {
   order: cli.File?,  // price a whole display from the sheets in this file, and plan its cutting
 }
 
 Command is cli.Cli
-Search is cli.Cli { least as "--least" }
+Search is cli.Cli { least as "--least", order as "--order FILE" }
 Pricing is cli.Cli { order as "--order FILE" }
 
 // Reads standard input if there's no path.
@@ -77,14 +78,21 @@ fn run(command: Command) -> u8 {
   match command {
     :design(file, options) => {
       job = read_job(file)
-      best = assess(job, best_design(job, options.least))
+      order = options.order.map(order_file => read_order(order_file, job))
+      goal: Goal = options.least else if order is none { :ceramic } else { :cost }
+      best = assess_best(job, goal, order)
+      quote = sheets_to_order(best, order) catch _ {
+        fail InvalidInput { message: "no listed sheet fits any of the designs that pass" }
+      }
+
       if best.passes() {
-        Console.print("Of the designs that pass, this has the least {options.least.label}.")
+        designs = if quote is none { "pass" } else { "pass and can be cut" }
+        Console.print("Of the designs that {designs}, this has the least {goal.label}.")
       } else {
         Console.print("No design passes. This one comes nearest.")
       }
 
-      show(best, none)
+      show(best, quote)
     }
     :check(file, choice, options) => {
       job = read_job(file)

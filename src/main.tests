@@ -228,3 +228,21 @@ test "an order that can't be read is refused, even if the design fails" with sce
     expect run_command("{weak_check} --order order") == refused("order: isn't UTF-8")
   })
 }
+
+test "the least cost needs an order" with scenarios {
+  with_tool(() => {
+    expect run_command("design job --least cost")
+      == refused("--least cost needs --order (see --help)")
+  })
+}
+
+test "design orders nothing when no design passes, whatever the goal" with scenarios {
+  set_time_limit(120s)
+  (least, without) = each(("", ""), (" --least cost", ""), (" --least volts", " --least volts"))
+  with_tool(() => {
+    write_file("job", one_length.replace("6.4", "6"))
+    nearest = run_command("design job{without}")
+    expect nearest.exit_code == 1
+    expect run_command("design job --order order{least}") == nearest
+  })
+}

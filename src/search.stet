@@ -3,6 +3,8 @@ import ./assessment { Assessment, assess, assess_cases, some_cases_are_kinder }
 import ./design { Design, FreeLength, row_count }
 import ./job { Ceramic, Job, Length, Mm, Volts }
 import ./limits { Dimension, Measure }
+import ./order { Money, Order }
+import ./quote { quote_for }
 import ./stack { extra_depth }
 import ./tolerance { Case, all_cases }
 
@@ -12,6 +14,17 @@ pub table Goal | label: Str {
   depth        | "stack depth"
   height       | "stack height"
   volts        | "voltage"
+  cost         | "cost"
+}
+
+// What the search looks for. With an order, a design that can be cut beats any that can't.
+data Aim { goal: Goal, order: read Order? = none }
+
+// What a design's sheets cost, or none if it can't be cut. Without an order every design is free,
+// so the least cost is a tie that goes to the least ceramic.
+fn price_of(job: Job, aim: Aim, design: Design) -> Money? {
+  order = aim.order else return Money(0)
+  quote_for(job, order, design)?.total()
 }
 
 // Whether the strips can be cut to this length, and their pins then clear the clamp.
@@ -152,12 +165,21 @@ fn shortfall(assessment: Assessment) -> F64 {
 
 // Ranks are compared field by field, and the lower one is better. A design that passes misses no
 // limit.
-data Rank { misses: Int, shortfall: F64, goal: Int, ceramic: Int, volts: Int, height: Int }
+data Rank {
+  misses: Int,
+  shortfall: F64,
+  is_uncut: Bool,
+  goal: Int,
+  ceramic: Int,
+  volts: Int,
+  height: Int,
+}
 
 Rank is Ordered
 
-// What a design that passes is judged by: the goal, then its ceramic, its volts and its height.
-spec fn costs(assessment: Assessment, goal: Goal) -> (Int, Int, Int, Int) {
+// What a design that passes is judged by: whether it can be cut, the goal, and then its ceramic,
+// its volts and its height.
+spec fn costs(assessment: Assessment, goal: Goal, price: Money?) -> (Bool, Int, Int, Int, Int) {
   (job, design, stack) = (assessment.job, assessment.design, assessment.stack)
   four_strips =
     (job.cut.clamp_mm + design.length_mm + job.cut.overhang_mm) * 4 + job.cell.dot_pitch_mm * 6
@@ -167,20 +189,23 @@ spec fn costs(assessment: Assessment, goal: Goal) -> (Int, Int, Int, Int) {
     :depth => stack.depth.units
     :height => stack.height.units
     :volts => design.volts
+    :cost => price?.units else 0
   }
 
-  (least, ceramic, design.volts, stack.height.units)
+  (price is none, least, ceramic, design.volts, stack.height.units)
 }
 
-spec fn Rank.costs(self) -> (Int, Int, Int, Int) { (@goal, @ceramic, @volts, @height) }
+spec fn Rank.costs(self) -> (Bool, Int, Int, Int, Int) {
+  (@is_uncut, @goal, @ceramic, @volts, @height)
+}
 
 spec fn Rank.is_valid(self) -> Bool {
   @misses >= 0 and if @misses == 0 { @shortfall == 0.0 }
 }
 
-fn rank(assessment: Assessment, goal: Goal) -> Rank {
+fn rank(assessment: Assessment, goal: Goal, price: Money?) -> Rank {
   claim result.is_valid() and (result.misses == 0) == assessment.passes()
-  claim result.costs() == costs(assessment, goal)
+  claim result.costs() == costs(assessment, goal, price)
 
   design = assessment.design
 
@@ -194,11 +219,13 @@ fn rank(assessment: Assessment, goal: Goal) -> Rank {
     misses: Measure.all.count(measure => not assessment.meets(measure))
       + Dimension.all.count(dimension => not assessment.fits(dimension)),
     shortfall: shortfall(assessment),
+    is_uncut: price is none,
     goal: match goal {
       :ceramic => ceramic
       :depth => assessment.stack.depth.units
       :height => assessment.stack.height.units
       :volts => design.volts
+      :cost => price?.units else 0  // Designs that can't be cut only tie with each other.
     },
     ceramic,
     volts: design.volts,
@@ -216,28 +243,43 @@ fn deciding_cases(assessment: Assessment) -> List<Case> {
   cases
 }
 
+spec fn has_price(job: Job, aim: Aim, design: Design, price: Money?) -> Bool {
+  if price_of(job, aim, design) returns found { found == price }
+}
+
 // Whether a design either fails, or costs no less than one of this rank, which passes.
-spec fn is_no_better(job: Job, design: Design, goal: Goal, other: Rank) -> Bool {
+spec fn is_no_better(job: Job, design: Design, aim: Aim, other: Rank) -> Bool {
   opaque
-  if assess(job, design) returns whole {
-    if whole.passes() { other.misses == 0 and other.costs() <= costs(whole, goal) }
+  if assess(job, design) returns whole and price_of(job, aim, design) returns price {
+    if whole.passes() {
+      other.misses == 0 and other.costs() <= costs(whole, aim.goal, price)
+    }
   }
 }
 
-spec fn has_rank(job: Job, design: Design, goal: Goal, earned: Rank) -> Bool {
+spec fn has_rank(job: Job, design: Design, aim: Aim, earned: Rank) -> Bool {
   opaque
-  if assess(job, design) returns whole {
-    (earned.misses == 0) == whole.passes() and earned.costs() == costs(whole, goal)
+  if assess(job, design) returns whole and price_of(job, aim, design) returns price {
+    (earned.misses == 0) == whole.passes() and earned.costs() == costs(whole, aim.goal, price)
   }
 }
 
 // Whether a design is no better than this rank even in these cases. More cases, and the points
 // between them, can only make its own rank worse.
-fn is_ruled_out(job: Job, design: Design, goal: Goal, cases: [Case], to_beat: Rank) -> Bool {
-  claim if result and to_beat.is_valid() { is_no_better(job, design, goal, to_beat) }
+fn is_ruled_out(
+  job: Job,
+  design: Design,
+  price: Money?,
+  aim: Aim,
+  cases: [Case],
+  to_beat: Rank,
+) -> Bool {
+  proved require has_price(job, aim, design, price)
+
+  claim if result and to_beat.is_valid() { is_no_better(job, design, aim, to_beat) }
 
   proof some_cases_are_kinder(job, design, cases)
-  rank(assess_cases(job, design, cases), goal) >= to_beat
+  rank(assess_cases(job, design, cases), aim.goal, price) >= to_beat
 }
 
 // The best design so far, and the cases that are likeliest to rule out the next.
@@ -248,22 +290,29 @@ data Leader { design: Design, rank: Rank, suspects: List<Case> }
 //
 // Designs tend to have the same worst cases. So each is first tried in those of the last one that
 // was tried in them all, and for most, the first of those is enough.
-fn Leader.challenge(edit self, job: Job, goal: Goal, design: Design, should_climb: Bool) {
+fn Leader.challenge(
+  edit self,
+  job: Job,
+  aim: Aim,
+  design: Design,
+  price: Money?,
+  should_climb: Bool,
+) {
   from design
 
-  proved require @rank.is_valid()
+  proved require @rank.is_valid(), has_price(job, aim, design, price)
 
   claim @rank.is_valid()
-  claim if should_climb { is_no_better(job, design, goal, @rank) }
+  claim if should_climb { is_no_better(job, design, aim, @rank) }
   claim every other: Design {
-    if is_no_better(job, other, goal, old @rank) { is_no_better(job, other, goal, @rank) }
+    if is_no_better(job, other, aim, old @rank) { is_no_better(job, other, aim, @rank) }
   }
 
   claim (identical(@design, old @design) and identical(@rank, old @rank))
-    or (identical(@design, design) and if should_climb { has_rank(job, design, goal, @rank) })
+    or (identical(@design, design) and if should_climb { has_rank(job, design, aim, @rank) })
 
-  if is_ruled_out(job, design, goal, @suspects[..1], @rank)
-      or is_ruled_out(job, design, goal, @suspects, @rank) {
+  if is_ruled_out(job, design, price, aim, @suspects[..1], @rank)
+      or is_ruled_out(job, design, price, aim, @suspects, @rank) {
     return
   }
 
@@ -271,55 +320,67 @@ fn Leader.challenge(edit self, job: Job, goal: Goal, design: Design, should_clim
   proof some_cases_are_kinder(job, design, cases)
   in_cases = assess_cases(job, design, cases)
   @suspects = deciding_cases(in_cases)
-  var earned = rank(in_cases, goal)
-  if should_climb and earned < @rank { earned = rank(assess(job, design), goal) }
+  var earned = rank(in_cases, aim.goal, price)
+  if should_climb and earned < @rank { earned = rank(assess(job, design), aim.goal, price) }
   if earned < @rank { (@design, @rank) = (design, earned) }
 }
 
-// Challenges with every laminate, at one length and voltage.
-fn Leader.challenge_at(
-  edit self,
-  job: Job,
-  goal: Goal,
-  length: FreeLength,
-  volts: Volts,
-  should_climb: Bool,
-) {
+// A laminate at one length. Its price is the same at any voltage, so it's worked out just once.
+data Candidate { design: Design, price: Money? }
+
+fn Candidate.at(self, volts: Volts) -> Design { Design { ..@design, volts } }
+
+fn candidates(job: Job, aim: Aim, length: FreeLength) -> List<Candidate> {
   from job
-  proved require @rank.is_valid(), can_cut(job, length), can_supply(job, volts)
 
-  claim @rank.is_valid()
-  claim if is_allowed(job, old @design) { is_allowed(job, @design) }
-  claim if should_climb and has_rank(job, old @design, goal, old @rank) {
-    has_rank(job, @design, goal, @rank)
-  }
-
-  claim every other: Design {
-    if is_no_better(job, other, goal, old @rank) { is_no_better(job, other, goal, @rank) }
+  claim every candidate in result {
+    candidate.design.length_mm == length
+      and is_stocked(job, candidate.design)
+      and every volts: Volts { has_price(job, aim, candidate.at(volts), candidate.price) }
   }
 
   claim every design: Design {
-    if should_climb
-        and design.length_mm == length
-        and design.volts == volts
-        and is_stocked(job, design) {
-      is_no_better(job, design, goal, @rank)
+    if design.length_mm == length and is_stocked(job, design) {
+      any candidate in result { identical(candidate.at(design.volts), design) }
     }
   }
 
-  designs = laminates(job, length, volts)
-  for done, design in designs {
-    invariant if should_climb {
-      every tried in designs[..done] { is_no_better(job, tried, goal, @rank) }
-    }
+  laminates(job, length, job.supply.step_volts)
+    .map(design => Candidate { design, price: price_of(job, aim, design) })
+}
 
-    @challenge(job, goal, design, should_climb)
+// Challenges with every laminate and voltage, at one length.
+fn Leader.challenge_at(edit self, job: Job, aim: Aim, length: FreeLength, should_climb: Bool) {
+  from job
+  proved require @rank.is_valid(), can_cut(job, length)
+
+  claim @rank.is_valid()
+  claim if is_allowed(job, old @design) { is_allowed(job, @design) }
+  claim if should_climb and has_rank(job, old @design, aim, old @rank) {
+    has_rank(job, @design, aim, @rank)
+  }
+
+  claim every other: Design {
+    if is_no_better(job, other, aim, old @rank) { is_no_better(job, other, aim, @rank) }
+  }
+
+  claim every design: Design {
+    if should_climb and design.length_mm == length and is_allowed(job, design) {
+      is_no_better(job, design, aim, @rank)
+    }
+  }
+
+  listed = candidates(job, aim, length)
+  for volts in voltages(job) {
+    for candidate in listed {
+      @challenge(job, aim, candidate.at(volts), candidate.price, should_climb)
+    }
   }
 }
 
-spec fn Leader.is_sound(self, job: Job, goal: Goal, first: Design, should_climb: Bool) -> Bool {
+spec fn Leader.is_sound(self, job: Job, aim: Aim, first: Design, should_climb: Bool) -> Bool {
   @rank.is_valid()
-    and (if should_climb { has_rank(job, @design, goal, @rank) })
+    and (if should_climb { has_rank(job, @design, aim, @rank) })
     and if is_allowed(job, first) { is_allowed(job, @design) }
 }
 
@@ -328,13 +389,15 @@ spec fn is_allowed(job: Job, design: Design) -> Bool {
   is_stocked(job, design) and can_supply(job, design.volts) and can_cut(job, design.length_mm)
 }
 
-fn best_from(job: Job, goal: Goal, first: Design, should_climb: Bool) -> Design {
+fn best_from(job: Job, aim: Aim, first: Design, should_climb: Bool) -> Design {
+  from job, first
+
   claim if is_allowed(job, first) { is_allowed(job, result) }
   claim if should_climb {
     any earned: Rank {
-      has_rank(job, result, goal, earned) and every design: Design {
+      has_rank(job, result, aim, earned) and every design: Design {
         if is_allowed(job, design) and is_shallow(job, design.length_mm) {
-          is_no_better(job, design, goal, earned)
+          is_no_better(job, design, aim, earned)
         }
       }
     }
@@ -343,48 +406,40 @@ fn best_from(job: Job, goal: Goal, first: Design, should_climb: Bool) -> Design 
   opening = if should_climb { assess(job, first) } else { assess_cases(job, first, all_cases()) }
   var leader = Leader {
     design: first,
-    rank: rank(opening, goal),
+    rank: rank(opening, aim.goal, price_of(job, aim, first)),
     suspects: deciding_cases(opening),
   }
 
-  (all_lengths, all_volts) = (lengths(job), voltages(job))
+  all_lengths = lengths(job)
   for done, length in all_lengths {
-    invariant leader.is_sound(job, goal, first, should_climb)
+    invariant leader.is_sound(job, aim, first, should_climb)
     invariant every design: Design {
       if should_climb and is_allowed(job, design) and all_lengths[..done].has(design.length_mm) {
-        is_no_better(job, design, goal, leader.rank)
+        is_no_better(job, design, aim, leader.rank)
       }
     }
 
-    for tried, volts in all_volts {
-      invariant leader.is_sound(job, goal, first, should_climb)
-      invariant every design: Design {
-        if should_climb
-            and is_allowed(job, design)
-            and (all_lengths[..done].has(design.length_mm)
-              or (design.length_mm == length and all_volts[..tried].has(design.volts))) {
-          is_no_better(job, design, goal, leader.rank)
-        }
-      }
-
-      leader.challenge_at(job, goal, length, volts, should_climb)
-    }
+    leader.challenge_at(job, aim, length, should_climb)
   }
 
   leader.design
 }
 
 // Returns the best design that passes or, if none does, the one that comes nearest among the
-// lengths that fit.
-pub fn best_design(job: Job, goal: Goal) -> Design {
+// lengths that fit. It only returns one that passes and can't be cut if they're all like that.
+fn best_design(job: Job, aim: Aim) -> Design {
+  from job
+
   claim is_allowed(job, result)
 
   // If any allowed design passes, then so does this one, and it costs no more.
   claim every design: Design {
     if is_allowed(job, design) {
-      if assess(job, design) returns other {
-        if assess(job, result) returns found {
-          if other.passes() { found.passes() and costs(found, goal) <= costs(other, goal) }
+      if assess(job, design) returns other and price_of(job, aim, design) returns other_price {
+        if assess(job, result) returns found and price_of(job, aim, result) returns price {
+          if other.passes() {
+            found.passes() and costs(found, aim.goal, price) <= costs(other, aim.goal, other_price)
+          }
         }
       }
     }
@@ -392,5 +447,16 @@ pub fn best_design(job: Job, goal: Goal) -> Design {
 
   // The best in the cases alone is nearly always the best, which leaves few to climb for.
   any_design = laminates(job, lengths(job)[0], job.supply.step_volts)[0]
-  best_from(job, goal, best_from(job, goal, any_design, should_climb: false), should_climb: true)
+  best_from(job, aim, best_from(job, aim, any_design, should_climb: false), should_climb: true)
+}
+
+// Assesses the best design or, if none passes, the same nearest miss as without the order.
+pub fn assess_best(job: Job, goal: Goal, order: Order?) -> Assessment {
+  from job
+
+  best = assess(job, best_design(job, Aim { goal, order }))
+  if best.passes() or order is none { return best }
+
+  // The order can sway which of several equal misses is found, so search again without it.
+  assess(job, best_design(job, Aim { goal }))
 }

@@ -2,6 +2,7 @@
 // in NOTES.md one after another.
 import ./helpers { Notch, between, first_design, is_close, sample_job }
 import ./job { Sheet }
+import ./order { Entry }
 
 // Small enough to assess every design. That's quicker without the tolerances that matter least.
 fn small_job() -> Job {
@@ -77,10 +78,15 @@ fn misses(assessment: Assessment) -> List<F64> {
   ].filter(miss => miss > 0.0)
 }
 
+fn total(assessment: Assessment, order: Order) -> Money? {
+  quote_for(assessment.job, order, assessment.design)?.total()
+}
+
 fn amount(assessment: Assessment, goal: Goal) -> F64 {
   (job, design) = (assessment.job, assessment.design)
   match goal {
-    :ceramic => {
+    // Without prices, the least cost stands for the default goal.
+    :ceramic | :cost => {
       stagger = 1.5 * F64(job.cell.dot_pitch_mm)
       average_strip = F64(job.cut.clamp_mm + design.length_mm + job.cut.overhang_mm) + stagger
       F64(design.ceramic_mm) * average_strip
@@ -110,10 +116,36 @@ fn checked_best(job: Job, goal: Goal, everything: [Assessment]) -> Assessment {
     keep_least(edit best, assessment => amount(assessment, tie_break))
   }
 
-  found = assess(job, best_design(job, goal))
+  found = assess_best(job, goal, none)
   expect best.map(assessment => describe(assessment.design)).has(describe(found.design))
   expect found.passes() == everything.any(assessment => assessment.passes())
   found
+}
+
+// Checks the search with an order against all the designs.
+fn expect_best_buy(job: Job, goal: Goal, order: Order, everything: [Assessment]) {
+  found = assess_best(job, goal, order)
+  var best = everything.filter(assessment => assessment.passes())
+  if best.is_empty() {
+    without = assess_best(job, if goal is :cost { :ceramic } else { goal }, none)
+    expect describe(found.design) == describe(without.design)
+    return
+  }
+
+  expect found.passes()
+  best.retain(assessment => total(assessment, order) is not none)
+  if best.is_empty() { return }
+
+  if goal is :cost {
+    least = best.filter_map(assessment => total(assessment, order)).min()
+    best.retain(assessment => total(assessment, order) == least)
+  }
+
+  for tie_break in [goal, :ceramic, :volts, :height] {
+    keep_least(edit best, assessment => amount(assessment, tie_break))
+  }
+
+  expect best.map(assessment => describe(assessment.design)).has(describe(found.design))
 }
 
 test "no passing design beats the one that the search finds" {
@@ -179,7 +211,8 @@ test "ties go to less ceramic, then fewer volts, then a lower stack" {
   expect describe(checked_best(job, :depth, assess_everything(job)).design) == expected
 }
 
-test "the search passes over a design that only fails between its tolerance cases" {
+// Its brittle shim passes in every tolerance case, and fails between them.
+fn brittle_job() -> Job {
   var job = easy_job()
   job.ceramics = [job.ceramics[1]]
   job.ceramics[0].sheet.value.thicknesses_mm = [0.15]
@@ -193,11 +226,51 @@ test "the search passes over a design that only fails between its tolerance case
   job.cut.length_step_mm = 61.789
   job.cell.max_depth_mm = 80
   job.cell.max_height_mm = 30
+  job
+}
 
-  in_cases = best_from(job, :height, first_design(job, 61.789, 156), should_climb: false)
+test "the search passes over a design that only fails between its tolerance cases" {
+  job = brittle_job()
+  in_cases =
+    best_from(job, Aim { goal: :height }, first_design(job, 61.789, 156), should_climb: false)
   expect in_cases.shim.name == "brittle"
   found = checked_best(job, :height, assess_everything(job))
   expect found.passes() and found.design.shim.name == "tough"
+}
+
+// A large sheet of the material's first thickness.
+fn listed(sheet: Sheet, price: Money) -> Entry {
+  Entry {
+    name: sheet.name,
+    thickness_mm: sheet.thicknesses_mm[0],
+    length_mm: 100,
+    width_mm: 100,
+    price,
+    on_hand: 0,
+  }
+}
+
+fn order_of(ceramics: [Entry], shims: [Entry]) -> Order {
+  Order { cells: 10, spare_percent: 5, kerf_mm: 0.2, edge_mm: 1, ceramics, shims }
+}
+
+test "a cheaper design isn't bought if it fails between its tolerance cases" {
+  job = brittle_job()
+  order = order_of(
+    [listed(job.ceramics[0].sheet.value, 1)],
+    [listed(job.shims[0], 1), listed(job.shims[1], 2)],
+  )
+  found = assess_best(job, :cost, order)
+  expect found.passes() and found.design.shim.name == "tough"
+}
+
+test "an order doesn't change which of two equal misses is the nearest" {
+  var job = brittle_job()
+  job.shims[1] = Sheet { ..job.shims[0], name: "twin" }
+  order = order_of([listed(job.ceramics[0].sheet.value, 1)], [listed(job.shims[1], 1)])
+  expect best_design(job, Aim { goal: :cost, order }).shim.name == "twin"
+  expect assess_best(job, :cost, order).design.shim.name == "brittle"
+  expect assess_best(job, :ceramic, none).design.shim.name == "brittle"
 }
 
 type Pick = Int where 0 <= it <= 2
@@ -256,6 +329,33 @@ test "the search agrees with the model on any small job" (draw: Draw, goal: Goal
   set_time_limit(120s)
   job = draw.job()
   _ = checked_best(job, goal, assess_everything(job))
+}
+
+// A sheet that's long enough for only some of a Draw's designs.
+data Offer { length: Notch, price: Pick, on_hand: Pick }
+
+fn Offer.entry(self, sheet: Sheet) -> Entry {
+  Entry {
+    ..listed(sheet, Money(2 - @price)),
+    length_mm: Mm(90 - 3 * @length),
+    width_mm: 30,
+    on_hand: 4 * @on_hand,
+  }
+}
+
+test "with an order, the search agrees with the model on any small job" (
+  draw: Draw,
+  offers: [Offer; 4],
+) {
+  set_time_limit(120s)
+  job = draw.job()
+  order = order_of(
+    [offers[0].entry(job.ceramics[0].sheet.value), offers[1].entry(job.ceramics[1].sheet.value)],
+    [offers[2].entry(job.shims[0]), offers[3].entry(job.shims[1])],
+  )
+
+  everything = assess_everything(job)
+  for goal in Goal.all { expect_best_buy(job, goal, order, everything) }
 }
 
 test "the lengths run from the first that clears the clamp to the last that fits" {
