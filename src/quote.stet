@@ -52,13 +52,17 @@ pub fn sheets_to_buy(plan: Plan) -> Int { max(plan.sheets - plan.entry.on_hand, 
 pub fn cost_of(plan: Plan) -> Money { plan.entry.price * sheets_to_buy(plan) }
 
 // The first of the cheapest, or none if no listed sheet fits.
-pub fn cheapest_plan(job: Job, order: Order, design: Design, material: Material) -> Plan? {
-  from order
+fn cheapest_of(
+  order: Order,
+  entries: [Entry],
+  name: Str,
+  thickness: Length,
+  pieces: Pieces,
+) -> Plan? {
+  from order, entries
 
-  pieces = pieces_needed(job, order, design, material)
-  (name, thickness) = material.stock(design)
   var cheapest: Plan? = none
-  for entry in material.entries(order) {
+  for entry in entries {
     if entry.thickness_mm != thickness or entry.name != name { continue }
     plan = plan_cuts(order, entry, pieces) else continue
     if cheapest is some(best) and cost_of(best) <= cost_of(plan) { continue }
@@ -66,6 +70,19 @@ pub fn cheapest_plan(job: Job, order: Order, design: Design, material: Material)
   }
 
   cheapest
+}
+
+pub fn cheapest_plan(job: Job, order: Order, design: Design, material: Material) -> Plan? {
+  from order
+
+  (name, thickness) = material.stock(design)
+  cheapest_of(
+    order,
+    material.entries(order),
+    name,
+    thickness,
+    pieces_needed(job, order, design, material),
+  )
 }
 
 // The sheets for a whole display.

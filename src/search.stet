@@ -23,6 +23,8 @@ data Aim { goal: Goal, order: read Order? = none }
 // What a design's sheets cost, or none if it can't be cut. Without an order every design is free,
 // so the least cost is a tie that goes to the least ceramic.
 fn price_of(job: Job, aim: Aim, design: Design) -> Money? {
+  claim if aim.order is some(order) { result == quote_for(job, order, design)?.total() }
+
   order = aim.order else return Money(0)
   quote_for(job, order, design)?.total()
 }
@@ -250,17 +252,23 @@ spec fn has_price(job: Job, aim: Aim, design: Design, price: Money?) -> Bool {
 // Whether a design either fails, or costs no less than one of this rank, which passes.
 spec fn is_no_better(job: Job, design: Design, aim: Aim, other: Rank) -> Bool {
   opaque
-  if assess(job, design) returns whole and price_of(job, aim, design) returns price {
+  if assess(job, design) returns whole {
     if whole.passes() {
-      other.misses == 0 and other.costs() <= costs(whole, aim.goal, price)
+      other.misses == 0
+        and if price_of(job, aim, design) returns price {
+          other.costs() <= costs(whole, aim.goal, price)
+        }
     }
   }
 }
 
 spec fn has_rank(job: Job, design: Design, aim: Aim, earned: Rank) -> Bool {
   opaque
-  if assess(job, design) returns whole and price_of(job, aim, design) returns price {
-    (earned.misses == 0) == whole.passes() and earned.costs() == costs(whole, aim.goal, price)
+  if assess(job, design) returns whole {
+    (earned.misses == 0) == whole.passes()
+      and if price_of(job, aim, design) returns price {
+        earned.costs() == costs(whole, aim.goal, price)
+      }
   }
 }
 
@@ -345,8 +353,14 @@ fn candidates(job: Job, aim: Aim, length: FreeLength) -> List<Candidate> {
     }
   }
 
-  laminates(job, length, job.supply.step_volts)
-    .map(design => Candidate { design, price: price_of(job, aim, design) })
+  designs = laminates(job, length, job.supply.step_volts)
+  prove every design: Design {
+    if design.length_mm == length and is_stocked(job, design) {
+      is_listed(designs, Design { ..design, volts: job.supply.step_volts })
+    }
+  }
+
+  designs.map(design => Candidate { design, price: price_of(job, aim, design) })
 }
 
 // Challenges with every laminate and voltage, at one length.
@@ -370,9 +384,19 @@ fn Leader.challenge_at(edit self, job: Job, aim: Aim, length: FreeLength, should
     }
   }
 
-  listed = candidates(job, aim, length)
-  for volts in voltages(job) {
-    for candidate in listed {
+  (listed, all_volts) = (candidates(job, aim, length), voltages(job))
+  for tried, volts in all_volts {
+    invariant if should_climb {
+      every earlier in all_volts[..tried] {
+        every candidate in listed { is_no_better(job, candidate.at(earlier), aim, @rank) }
+      }
+    }
+
+    for done, candidate in listed {
+      invariant if should_climb {
+        every earlier in listed[..done] { is_no_better(job, earlier.at(volts), aim, @rank) }
+      }
+
       @challenge(job, aim, candidate.at(volts), candidate.price, should_climb)
     }
   }
@@ -425,6 +449,18 @@ fn best_from(job: Job, aim: Aim, first: Design, should_climb: Bool) -> Design {
   leader.design
 }
 
+// Whether the first design is at least as good a choice as the second, if that one passes.
+spec fn is_as_good(job: Job, aim: Aim, found: Assessment, other: Assessment) -> Bool {
+  if other.passes() {
+    found.passes()
+      and if price_of(job, aim, found.design) returns price {
+        if price_of(job, aim, other.design) returns other_price {
+          costs(found, aim.goal, price) <= costs(other, aim.goal, other_price)
+        }
+      }
+  }
+}
+
 // Returns the best design that passes or, if none does, the one that comes nearest among the
 // lengths that fit. It only returns one that passes and can't be cut if they're all like that.
 fn best_design(job: Job, aim: Aim) -> Design {
@@ -435,12 +471,8 @@ fn best_design(job: Job, aim: Aim) -> Design {
   // If any allowed design passes, then so does this one, and it costs no more.
   claim every design: Design {
     if is_allowed(job, design) {
-      if assess(job, design) returns other and price_of(job, aim, design) returns other_price {
-        if assess(job, result) returns found and price_of(job, aim, result) returns price {
-          if other.passes() {
-            found.passes() and costs(found, aim.goal, price) <= costs(other, aim.goal, other_price)
-          }
-        }
+      if assess(job, design) returns other {
+        if assess(job, result) returns found { is_as_good(job, aim, found, other) }
       }
     }
   }
@@ -453,6 +485,28 @@ fn best_design(job: Job, aim: Aim) -> Design {
 // Assesses the best design or, if none passes, the same nearest miss as without the order.
 pub fn assess_best(job: Job, goal: Goal, order: Order?) -> Assessment {
   from job
+
+  claim identical(result.job, job) and is_allowed(job, result.design)
+  claim every design: Design {
+    if is_allowed(job, design) {
+      if assess(job, design) returns other { is_as_good(job, Aim { goal, order }, result, other) }
+    }
+  }
+
+  // The harm, stated without the tie-breaks. If a design passes and can be cut, then so does the
+  // one with the least cost, and it costs no more.
+  claim every design: Design {
+    if goal is :cost and is_allowed(job, design) {
+      if assess(job, design) returns other
+          and price_of(job, Aim { goal, order }, design) returns offer {
+        if price_of(job, Aim { goal, order }, result.design) returns chosen {
+          if other.passes() and offer is some(rival) {
+            result.passes() and chosen is some(total) and total <= rival
+          }
+        }
+      }
+    }
+  }
 
   best = assess(job, best_design(job, Aim { goal, order }))
   if best.passes() or order is none { return best }
