@@ -51,6 +51,12 @@ fn read_order(file: cli.File, job: Job) -> Order {
 fn sheets_to_order(assessment: Assessment, order: Order?) -> Quote? {
   from order
 
+  claim if succeeds {
+    (result is not none) == (assessment.passes() and order is not none)
+  }
+
+  claim if succeeds and result is some(sheets) { sheets.is_for(assessment.job, assessment.design) }
+
   if not assessment.passes() { return none }
   (job, design, given) = (assessment.job, assessment.design, try order)
   if quote_for(job, given, design) is some(quote) { return quote }
@@ -61,6 +67,10 @@ fn sheets_to_order(assessment: Assessment, order: Order?) -> Quote? {
 }
 
 fn show(assessment: Assessment, quote: Quote?) -> u8 {
+  proved require if quote is some(sheets) {
+    assessment.passes() and sheets.is_for(assessment.job, assessment.design)
+  }
+
   claim (result == 0) == assessment.passes()
 
   Console.print(report.describe(assessment).trim_end())
@@ -72,7 +82,7 @@ fn show(assessment: Assessment, quote: Quote?) -> u8 {
 }
 
 fn run(command: Command) -> u8 {
-  // Every command ends with a report, and with that report's exit code.
+  // Every command that isn't refused ends with a report, and with that report's exit code.
   claim if succeeds { last show returned result }
 
   match command {

@@ -214,6 +214,9 @@ fn cutting_plan(job: Job, design: Design, material: Material, plan: Plan) -> Tex
 }
 
 pub fn describe_order(assessment: Assessment, quote: Quote) -> Text {
+  // Nothing is ever ordered for a design that fails.
+  proved require assessment.passes(), quote.is_for(assessment.job, assessment.design)
+
   (job, design, order) = (assessment.job, assessment.design, quote.ceramic.order)
   "Order: cells {order.cells}, strips of each length {strips_needed(order)}\n"
     + cutting_plan(job, design, :ceramic, quote.ceramic)
