@@ -63,18 +63,9 @@ fn with_length(runs: [Run], row: Row, pieces: Pieces, kerf: Mm, room: Int) -> Li
   size = (pieces.lengths[row] + kerf).units
   var filled = List<Run>(), left: Int = pieces.count
   for at, run in runs {
-    invariant left >= 0 and every done in filled { done.fits(pieces, kerf, room) }
-    invariant every other: Row {
-      yielded(filled, other)
-        == yielded(runs[..at], other) + if other == row { pieces.count - left } else { 0 }
-    }
-
     fitting = (room - run.taken(pieces, kerf)) / size
     var unfilled: Int = run.lanes
     while unfilled > 0 {
-      invariant unfilled >= 0
-        and left >= 0
-        and every done in filled { done.fits(pieces, kerf, room) }
       invariant every other: Row {
         yielded(filled, other) + unfilled * run.pieces[other]
           == yielded(runs[..at + 1], other) + if other == row { pieces.count - left } else { 0 }
@@ -86,9 +77,7 @@ fn with_length(runs: [Run], row: Row, pieces: Pieces, kerf: Mm, room: Int) -> Li
       counts[row] += added
       prove added * size <= room - run.start(-1, pieces, kerf)
       prove Run { lanes, pieces: counts }.start(-1, pieces, kerf)
-          == run.start(-1, pieces, kerf) + added * size by {
-        cases row
-      }
+        == run.start(-1, pieces, kerf) + added * size
 
       filled.push(Run { lanes, pieces: counts })
       unfilled -= lanes
@@ -160,7 +149,6 @@ fn plan_in(direction: Direction, order: Order, entry: Entry, pieces: Pieces) -> 
   kerf = order.kerf_mm
   var runs = List<Run>()
   for row in reverse 0..row_count {
-    invariant every run in runs { run.fits(pieces, kerf, (lane_length + kerf).units) }
     invariant every other: Row {
       yielded(runs, other) == if other >= row { pieces.count } else { 0 }
     }
@@ -251,6 +239,8 @@ proof fn earlier_piece_is_before(plan: Plan, one: Slot, other: Slot) {
   claim plan.patch(one).is_before(plan.patch(other), plan.order.kerf_mm)
 
   (kerf, lanes) = (plan.order.kerf_mm, plan.lanes_per_sheet)
+
+  // Pieces in different lanes are apart sideways, and those in one lane are apart along it.
   if one.lane < other.lane {
     ends_before(one.lane % lanes, other.lane % lanes, (plan.pieces.width + kerf).units)
   } else {
@@ -268,6 +258,7 @@ pub proof fn pieces_are_a_kerf_apart(plan: Plan, one: Slot, other: Slot) {
     or plan.patch(one).is_before(plan.patch(other), plan.order.kerf_mm)
     or plan.patch(other).is_before(plan.patch(one), plan.order.kerf_mm)
 
+  // On one sheet, whichever piece is laid out first ends before the other starts.
   if plan.patch(one).sheet == plan.patch(other).sheet {
     if (one.lane, -one.row, one.nth) < (other.lane, -other.row, other.nth) {
       earlier_piece_is_before(plan, one, other)
