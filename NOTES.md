@@ -1,9 +1,7 @@
 # Notes
 
 ## Open questions
-- **Should a piece be allowed twice the length tolerance?** A piece is allowed its cut length plus one
-  `length_tolerance_mm`, as the owner asked. The stack leaves room for two, since the clamp's face and
-  the tip can each be off. If both errors come from the saw, a lane that fits exactly could be short.
+None.
 
 ## Rules that must always hold
 1. Each of the cell's eight dots gets exactly one strip.
@@ -21,6 +19,8 @@
    other.
 9. Nothing is ever ordered for a design that fails.
 10. With `--least cost`, no design that passes and can be cut costs less than the one chosen.
+11. The strips that are judged are the strips that are cut and priced, in width and in overhang.
+12. Without `--width-mm` and `--overhang-mm`, the job is used exactly as its file gives it.
 
 ## Other rules
 - One ceramic layer is driven at a time, along its poling. The upper one raises the dot, and the lower
@@ -48,11 +48,20 @@
 - `check` only takes stocked thicknesses, but its length and voltage needn't be on the job's steps.
 - A job is refused if, whatever the design, a pin would hit another strip or not stand on its own.
 
+With `--width-mm` or `--overhang-mm`:
+- The figure takes the place of the job's for all eight strips, with the job's tolerances.
+- A figure that would be refused in the job file is refused here too, though it's within the option's
+  range: a pin could miss its own strip, or hit the one above (rules 1 and 2). There's no report, the
+  exit code is 2, and the message names the option and its limit. The width is checked first.
+- Strips that are only too wide or too long for the cell make a design that fails, with exit code 1.
+- The job file has to be valid by itself, even in a figure that an option replaces.
+
 With an order:
 - Each of the four cut lengths needs two strips a cell, plus the spare percentage, rounded up for each
   length. A strip takes two ceramic pieces and one shim piece.
 - A piece is allowed its cut length plus the length tolerance, and the strip's width plus the width
-  tolerance. The plan prints the cut length.
+  tolerance. The plan prints the cut length. That one length tolerance is the saw's, and the stack's
+  second is for seating the strip in its clamp.
 - A sheet loses its edge on all four sides, and is sawn into lanes one piece wide, all along or all
   across. A kerf lies between lanes and between pieces, but not at the trimmed edge. An exact fit fits.
 - Pieces go longest first, each into the first lane with room, and lanes fill sheets in order. The
