@@ -1,0 +1,47 @@
+// Another width or overhang to try, in place of the job's.
+import cli
+import ./job { Allowance, Cut, InvalidInput, Job, Length, Mm }
+
+pub data Trial {
+  width_mm: Length?,        // the strips' width, in place of the job's cut.width_mm
+  overhang_mm: Allowance?,  // from the pin's centre to the tip, in place of cut.overhang_mm
+}
+
+pub Trial is cli.Cli
+
+// The narrowest strips that the pins can stand on.
+fn min_width(job: Job) -> Mm {
+  both_piles = job.cell.dot_pitch_mm + job.pin.diameter_mm - job.cell.clearance_mm
+  Mm.units(both_piles.units.ceil_div(2)) + job.cut.width_tolerance_mm
+}
+
+// The longest overhang that the next row's pins can rise in front of.
+fn max_overhang(job: Job) -> Mm {
+  job.cell.dot_pitch_mm - job.pin.radius() - job.cell.clearance_mm - job.cut.length_tolerance_mm
+}
+
+// The job as if its file had these figures. Fails if that file would be refused, since the stack
+// relies on a job's rules to keep each pin on its own strip and clear of the others.
+pub fn Trial.apply(self, job: Job) -> Job {
+  width_mm = @width_mm else job.cut.width_mm
+  overhang_mm = @overhang_mm else job.cut.overhang_mm
+  if width_mm < min_width(job) {
+    fail InvalidInput {
+      message: "--width-mm must be at least {min_width(job)} for the pins to stand on the strips",
+    }
+  }
+
+  if overhang_mm < job.cut.length_tolerance_mm {
+    fail InvalidInput {
+      message: "--overhang-mm must be at least {job.cut.length_tolerance_mm} to reach the pin",
+    }
+  }
+
+  if overhang_mm > max_overhang(job) {
+    fail InvalidInput {
+      message: "--overhang-mm must be at most {max_overhang(job)} to clear the next pin",
+    }
+  }
+
+  Job { ..job, cut: Cut { ..job.cut, width_mm, overhang_mm } }
+}
