@@ -9,11 +9,12 @@ import ./order { Order, parse_order }
 import ./quote { Material, Quote, cheapest_plan, quote_for }
 import ./report
 import ./search { Goal, assess_best }
+import ./trial { Trial }
 
 // Sizes the piezoelectric strips that lift a braille cell's eight dots.
 type Command =
-  | design(job: cli.FileOrDash, Search)          // search the stock for the best design
-  | check(job: cli.FileOrDash, Choice, Pricing)  // solve and judge a design of your own
+  | design(job: cli.FileOrDash, Search, Trial)          // search the stock for the best design
+  | check(job: cli.FileOrDash, Choice, Pricing, Trial)  // solve and judge a design of your own
 
 data Search {
   least: Goal?,      // what to have least of: ceramic by default, or cost with --order
@@ -86,8 +87,8 @@ fn run(command: Command) -> u8 {
   claim if succeeds { last show returned result }
 
   match command {
-    :design(file, options) => {
-      job = read_job(file)
+    :design(file, options, trial) => {
+      job = trial.apply(read_job(file))
       order = options.order.map(order_file => read_order(order_file, job))
       goal: Goal = options.least else if order is none { :ceramic } else { :cost }
       best = assess_best(job, goal, order)
@@ -104,8 +105,8 @@ fn run(command: Command) -> u8 {
 
       show(best, quote)
     }
-    :check(file, choice, options) => {
-      job = read_job(file)
+    :check(file, choice, options, trial) => {
+      job = trial.apply(read_job(file))
       order = options.order.map(order_file => read_order(order_file, job))
       checked = assess(job, choice.design(job))
       show(checked, sheets_to_order(checked, order))

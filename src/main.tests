@@ -1,5 +1,5 @@
 // These tests run the real main on a simulated machine.
-import server/scenarios { CommandResult, run_command, write_file }
+import server/scenarios { CommandResult, read_file, run_command, write_file }
 import ./helpers { sample_order_text, sample_text }
 
 const check_report: Str = embed "../test/check.out"
@@ -244,5 +244,98 @@ test "design orders nothing when no design passes, whatever the goal" with scena
     nearest = run_command("design job{without}")
     expect nearest.exit_code == 1
     expect run_command("design job --order order{least}") == nearest
+  })
+}
+
+const small_job: Str = embed "../test/orders/job.json"
+const small_order: Str = embed "../test/orders/cheapest.json"
+const narrower_report: Str = embed "../test/trials/check_narrower.out"
+const too_weak_report: Str = embed "../test/trials/check_too_weak.out"
+const shorter_report: Str = embed "../test/trials/check_shorter.out"
+
+test "check judges and prices strips of the width that it's given" with scenarios {
+  with_tool(() => {
+    write_file("job", small_job)
+    write_file("order", small_order)
+    expect run_command("{good_check} --width-mm 2.6 --order order")
+      == CommandResult { stdout: narrower_report }
+    expect run_command("{good_check} --width-mm 2.1 --order order")
+      == CommandResult { exit_code: 1, stdout: too_weak_report }
+    expect read_file("job") == small_job
+  })
+}
+
+test "a shorter overhang fits a sheet that the job's own doesn't" with scenarios {
+  with_tool(() => {
+    write_file("job", small_job)
+    write_file("order", tight_order.replace("67.7", "67.3"))
+    expect run_command("{good_check} --overhang-mm 0.6 --order order")
+      == CommandResult { stdout: shorter_report }
+    expect run_command("{good_check} --order order")
+      == refused("no listed sheet fits the ceramic (0.300 mm PZT-5H)")
+  })
+}
+
+test "strips that are too wide for the cell fail, and aren't refused" with scenarios {
+  with_tool(() => {
+    wide = run_command("{good_check} --width-mm 2.951 --order order")
+    expect wide.exit_code == 1 and wide.stdout.starts_with("FAIL: stack width.\n")
+    expect not wide.stdout.contains("Order:")
+  })
+}
+
+test "a width or an overhang that isn't a length in its range is refused" with scenarios {
+  not_number = "has to be a number with at most 3 decimal places (see --help)"
+  command = each("design job", good_check)
+  (option, message) = each(
+    ("--width-mm 2.4005", "--width-mm {not_number}"),
+    ("--width-mm 0", "--width-mm: must be 0.001 to 1000 (see --help)"),
+    ("--width-mm 1000.001", "--width-mm: must be 0.001 to 1000 (see --help)"),
+    ("--overhang-mm short", "--overhang-mm {not_number}"),
+    ("--overhang-mm -0.001", "--overhang-mm: must be 0 to 1000 (see --help)"),
+    ("--overhang-mm 1000.001", "--overhang-mm: must be 0 to 1000 (see --help)"),
+  )
+
+  with_tool(() => { expect run_command("{command} {option}") == refused(message) })
+}
+
+test "a width or an overhang that leaves no place for a pin is refused" with scenarios {
+  too_narrow = "--width-mm must be at least 1.900 for the pins to stand on the strips"
+  command = each("design job", good_check)
+  (options, message) = each(
+    ("--width-mm 1.899", too_narrow),
+    ("--overhang-mm 0", "--overhang-mm must be at least 0.200 to reach the pin"),
+    ("--overhang-mm 1.401", "--overhang-mm must be at most 1.400 to clear the next pin"),
+    ("--overhang-mm 1.401 --width-mm 1.899", too_narrow),
+  )
+
+  with_tool(() => {
+    expect run_command("{command} {options} --order order") == refused(message)
+  })
+}
+
+test "an option doesn't excuse a mistake in the job's own figure" with scenarios {
+  command = each("design job", good_check)
+  job = each(
+    sample_text.replace(`"width_mm": 2.8,`, ""),
+    sample_text.replace(`"overhang_mm": 1,`, ""),
+    sample_text.replace("2.8", "1.899"),
+    sample_text.replace(`"overhang_mm": 1`, `"overhang_mm": 1.401`),
+  )
+
+  with_tool(() => {
+    write_file("job", job)
+    without = run_command(command)
+    expect without.exit_code == 2
+    expect run_command("{command} --width-mm 2.8 --overhang-mm 1") == without
+  })
+}
+
+test "each command's help describes the width and the overhang" with scenarios {
+  command = each("design", "check")
+  with_tool(() => {
+    help = run_command("{command} --help").stdout
+    expect help.contains("--width-mm N") and help.contains("cut.width_mm")
+    expect help.contains("--overhang-mm N") and help.contains("cut.overhang_mm")
   })
 }
