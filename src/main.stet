@@ -82,9 +82,21 @@ fn show(assessment: Assessment, quote: Quote?) -> u8 {
   if assessment.passes() { 0 } else { 1 }
 }
 
+spec fn Command.trial(self) -> Trial {
+  match self {
+    :design(_, _, trial) | :check(_, _, _, trial) => trial
+  }
+}
+
 fn run(command: Command) -> u8 {
   // Every command that isn't refused ends with a report, and with that report's exit code.
   claim if succeeds { last show returned result }
+
+  // The strips that are judged, and so cut and priced, are the job file's with the command's
+  // figures.
+  claim before show(assessment, _) {
+    last read_job returned filed and command.trial().turns(filed, assessment.job)
+  }
 
   match command {
     :design(file, options, trial) => {
