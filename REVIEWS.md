@@ -56,3 +56,82 @@ that drops 23 mm passes.
 - The options on and just past their limits, repeated, and spelled oddly.
 - Files cut short, doubled, swapped, linked and piped, with repeated or unknown fields, a byte order
   mark, and Arabic or option-like names. Also a full output device.
+
+## 2027-01-09, second review, at e012679
+
+With realistic materials, no wrong verdict or figure was found, and no panic. There are two minor
+bugs. One contrived job passes and shouldn't, and it's the first point for the owner. Each job below is
+examples/library.json with the changes given, and "the design" is README.md's `check` example.
+
+### Bug: with wide and unlike tolerances, a search of the whole stock is 7 times slower
+
+**Input.** Give PZT-5A a `thickness_tolerance_mm` of 0 and a `modulus_tolerance_percent` of 40, and
+PZT-5H 0.06 and 0. Give both a `max_microstrain` of 1800. Run `design` with steps of 0.2 mm and 1 V.
+
+**Right answer.** That's 4,536,000 designs, so by README.md it takes under 46 s. With the sample's own
+ceramics, the same search took 16 s.
+
+**What it did.** It took 107 s, at 43,000 designs a second, and found a design that passes. Unlike the
+first review's bug, this needs no small stock. Of 324 jobs with ceramic tolerances of up to 0.03 mm
+and 20%, the slowest kept README.md's speed.
+
+### Bug (cosmetic): a dot just above the surface is printed as `-0.000`
+
+**Input.** Set `rest_height_mm` to 0, and check the design with `--volts 35`.
+
+**Right answer.** `0.000`, since the lowest dot is 0.0007 mm above the surface, and is rounded down.
+
+**What it did.** It printed `dot height -0.000`. The verdict was right. The table of strips can show
+the same, and 136 of 8,000 generated reports had a `-0.000`.
+
+### For the owner to decide
+
+None of these breaks a rule as it's written, so none is counted as a bug.
+
+1. **A design can pass though a strip within its tolerances can't lower its dot.** README.md's list of
+   what's climbed for leaves out the lowered dot. Make these changes, and check the design with
+   `--ceramic-mm 0.015 --shim-mm 0.035`:
+
+   | Section | Changes |
+   |-|-|
+   | PZT-5H | 0.015 ± 0 mm, 2.25 GPa, at most 100000 microstrain and 30000 V/mm |
+   | brass | 0.035 ± 0.026 mm, 200 GPa, at most 100000 microstrain |
+   | `glue` | 0.41 ± 0.407 mm, 0.012 GPa |
+   | `pin`, `finger` | a rest height of 0.271 ± 0 mm, no drag and no press |
+   | `reading`, `cell` | at least 0.3 mm and 0.001 mN, and a `max_height_mm` of 1000 |
+
+   It passes, with the worst lowered dot at -0.002 mm. With a shim of exactly 0.019 mm, which is
+   within that tolerance, it fails: the dot stays 0.036 mm up. A separate model found no such miss in
+   9 million laminates with ceramics of 15 GPa or more, only with soft films on thick, uneven glue.
+   Should the lowered dot be climbed for too, or README.md say that it isn't?
+2. **Thickness errors aren't added up through the clamp.** All four rows get one `rest_tolerance_mm`.
+   That suits a clamp with a fixed seat for each strip. If it's a pile of strips and spacers, each
+   strip in test/design.out moves those below it by up to 0.05 mm. That design holds dot 7 with 51.4 mN,
+   but with its three strips' 0.15 mm added to the rest tolerance, it holds 31.9 mN and reaches
+   0.442 mm, and both fail. Which clamp is meant? README.md only says to count a bowed strip there.
+3. **Any length of clamp passes.** The design passes with a `clamp_mm` of 0.1, though the clamp's face
+   can be off by 0.2 mm and so miss the strip. The bill falls from 59110.00 to 50569.50. Should a job
+   need a least clamp?
+4. **A failure's report can point at too little.** With a `rest_height_mm` of 0.67, no dot of
+   test/design.out's design lowers, but the line ends `FAILS dots 1 and 4`, where other lines say
+   `all dots`. With brass limited to 200 microstrain, the design fails on shim strain alone, at 204.6,
+   but the "Most strained" strip is the ceramic's, and its shim has only 165. Should the report show
+   every row that fails, and the strip that does?
+5. **An Arabic name with a direction mark is refused.** `"نحاس\u200f"` gets "can't be blank or hold
+   control characters". Such marks are invisible, and common in pasted Arabic. Should they be allowed,
+   or the message name the character?
+
+### What was tried
+
+- 8,000 generated designs, with tolerances of up to 90%, against a separate beam model that searched
+  from 40 random starts for each worst height, force, strain, rise and drop, in the first and last
+  rows. It never beat the report by more than 0.01%.
+- The "Weakest" and "Most strained" strips of those reports, solved again from their printed values.
+  Each gave the report's figure, except where the holding force is 0, as NOTES.md allows.
+- For 1,600 of them, the printed force, strains and field put back as limits. Each passed, and failed
+  when it was 0.1 tighter.
+- The nearest miss in eight jobs with the whole stock, against a screening of every design.
+- About 1,300 timed searches with the whole stock, with each goal, wide tolerances and limits that
+  can't be met. Also 41 thicknesses of each material, a single voltage, and an order of 1,500 sheets.
+- Each single number in both files made null and out of range, for the line and field in the message.
+  Also exponents, quoted and overlong numbers, negative zero, deep nesting, CRLF and odd names.
