@@ -339,3 +339,31 @@ test "each command's help describes the width and the overhang" with scenarios {
     expect help.contains("--overhang-mm N") and help.contains("cut.overhang_mm")
   })
 }
+
+// A soft film on thick, uneven glue. Its dot lowers in every tolerance case, but not on a shim of
+// 0.019 mm, which is between them.
+const film_job: Str = embed "../test/film/job.json"
+const film_report: Str = embed "../test/film/check.out"
+
+test "check fails a design whose dot only stays up between its tolerance cases" with scenarios {
+  film = "--ceramic film --ceramic-mm 0.015 --shim steel --shim-mm 0.035"
+  with_tool(() => {
+    expect run_command("check - {film} --length-mm 52 --volts 280", input: film_job)
+      == CommandResult { exit_code: 1, stdout: film_report }
+  })
+}
+
+test "design passes over a dot that only stays up between its tolerance cases" with scenarios {
+  one_design = film_job
+    .replace(`"length_step_mm": 0.5`, `"length_step_mm": 52`)
+    .replace(`"step_volts": 10`, `"step_volts": 280`)
+  with_tool(() => {
+    expect run_command("design -", input: one_design) == CommandResult {
+      exit_code: 1,
+      stdout: "No design passes. This one comes nearest.\n{film_report}",
+    }
+
+    finer = run_command("design -", input: one_design.replace("280", "20"))
+    expect finer.exit_code == 0 and finer.stdout.contains("Drive    300 V")
+  })
+}
