@@ -224,20 +224,27 @@ fn expect_covered(survey: RowSurvey, job: Job, strip: Specimen, is_wide: Bool) {
 }
 
 // Takes each extreme's strip, and sweeps each factor across its range.
-fn expect_no_worse_nearby(survey: RowSurvey, job: Job, tolerances: Tolerances, is_wide: Bool) {
+fn nearby_strips(survey: RowSurvey, tolerances: Tolerances) -> List<Specimen> {
+  var strips = List<Specimen>()
   for extreme in survey.extremes[..] + [survey.rise, survey.drop] {
     for factor, band in tolerances.bands {
       for notch in 0..=20 {
         var strip = tolerances.specimen_at(extreme.point)
         strip.values[factor] = between(band.low, band.high, notch)
-        expect_covered(survey, job, strip, is_wide)
+        strips.push(strip)
       }
     }
   }
+
+  strips
+}
+
+fn expect_no_worse_nearby(survey: RowSurvey, job: Job, tolerances: Tolerances, is_wide: Bool) {
+  for strip in nearby_strips(survey, tolerances) { expect_covered(survey, job, strip, is_wide) }
 }
 
 // Takes each extreme's strip, and tries its main layers on a grid, to see past the nearest peak.
-fn expect_no_worse_layers(survey: RowSurvey, job: Job, tolerances: Tolerances) {
+fn layer_grids(survey: RowSurvey, tolerances: Tolerances) -> List<Specimen> {
   var strips = List<Specimen>()
   for extreme in survey.extremes[..] + [survey.rise, survey.drop] {
     strips.push_unique(tolerances.specimen_at(extreme.point))
@@ -259,7 +266,11 @@ fn expect_no_worse_layers(survey: RowSurvey, job: Job, tolerances: Tolerances) {
     }))
   }
 
-  for strip in strips { expect_covered(survey, job, strip, is_wide: true) }
+  strips
+}
+
+fn expect_no_worse_layers(survey: RowSurvey, job: Job, tolerances: Tolerances) {
+  for strip in layer_grids(survey, tolerances) { expect_covered(survey, job, strip, is_wide: true) }
 }
 
 fn check_between_cases(ceramic: Notch, shim: Notch, length: Notch, volts: Notch, is_brass: Bool) {
@@ -316,6 +327,57 @@ test "no strip within wide tolerances is worse than the survey says" (
     }
 
     expect_covered(survey, job, strip, is_wide: true)
+  }
+}
+
+// A Workshop's ceramic is stiff and its glue thin, so its lowered dot is worst in a tolerance case.
+// A soft film on thick, uneven glue can curl least anywhere between them.
+data Film {
+  workshop: Workshop,
+  film: Notch,
+  film_modulus: Notch,
+  shim: Notch,
+  glue: Notch,
+  glue_modulus: Notch,
+}
+
+fn Film.job(self) -> Job {
+  var job = @workshop.job()
+  job.ceramics[0].sheet.value = Sheet {
+    ..job.ceramics[0].sheet.value,
+    thicknesses_mm: [Mm.units(15 + @film)],
+    thickness_tolerance_mm: Mm.units(@workshop.slack.ceramic / 2),
+    modulus_gpa: between(2.0, 6.0, @film_modulus),
+  }
+
+  job.shims[0] = Sheet {
+    ..job.shims[0],
+    thicknesses_mm: [Mm.units(35 + 2 * @shim)],
+    thickness_tolerance_mm: Mm.units(30 + 2 * @shim - @workshop.slack.shim),
+    modulus_gpa: between(200.0, 50.0, @workshop.shim_modulus),
+  }
+
+  job.glue = Glue {
+    thickness_mm: Mm.units(400 - 10 * @glue),
+    thickness_tolerance_mm: Mm.units(397 - 10 * @glue - @workshop.slack.glue),
+    modulus_gpa: between(0.01, 0.03, @glue_modulus),
+  }
+
+  job
+}
+
+// Every measure is held to the same mark, so none can be left out of the climb.
+test "no strip of a soft film on thick glue is worse than the survey says" (film: Film, row: Row) {
+  job = film.job()
+  design = film.workshop.design(job)
+  survey = survey_throughout(job, design, row)
+  tolerances = Tolerances(job, design, row)
+  for strip in nearby_strips(survey, tolerances) + layer_grids(survey, tolerances) {
+    solved = solve(job, strip)
+    for measure in Measure.all {
+      (worst, value) = (survey.worst(measure).value, measure.value(solved))
+      expect measure.meets(value, worst) or (value - worst).abs() <= step_error(worst)
+    }
   }
 }
 
