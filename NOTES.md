@@ -7,8 +7,8 @@ None.
 1. Each of the cell's eight dots gets exactly one strip.
 2. No two strips occupy the same space, however they're bent, and no pin runs through another dot's
    strip.
-3. A design passes only if its weakest tolerance case holds the dot up under a finger, and lets it
-   down again.
+3. A design passes only if its weakest tolerance case holds the dot up under a finger, and every strip
+   that's tried, in or between the tolerance cases, lets it down again.
 4. A design passes only if its strongest tolerance case stays within the limits on strain, field and
    voltage.
 5. A design passes only if its stack fits in the space behind the cell.

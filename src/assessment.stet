@@ -189,8 +189,9 @@ fn peaks(job: Job, design: Design, row: Row, survey: RowSurvey) -> List<Point> {
     hints.push(worst else panic("there's always a gauge"))
   }
 
-  // The other measures are worst where the strip is thinnest or curls least, which is in a case.
-  peaked = [Measure.dot_height, :holding_force, :ceramic_strain, :shim_strain]
+  // The voltage and the field only grow toward one end of a tolerance, so they're worst in a case.
+  // Any figure that depends on how the strip bends can peak between them.
+  peaked = Measure.all.filter(measure => measure is not :field | :volts)
   var points = peaked.map(measure => {
     highest_peak(survey.worst(measure).point, hints, free, point => {
       measure.badness(solve_at(job, tolerances, point))
@@ -236,9 +237,20 @@ spec fn is_sound_row(job: Job, design: Design, row: Row) -> Bool {
     and every case in 0..case_count { is_sound_in(job, design, row, case) }
 }
 
+// Whether every strip that a climb ends on is sound, whichever figure it was climbed for.
+spec fn has_sound_peaks(job: Job, design: Design, row: Row) -> Bool {
+  opaque
+  if all_cases() returns cases and survey_row(job, design, row, cases) returns corners {
+    if peaks(job, design, row, corners) returns points {
+      every point in points { is_sound_at(job, design, row, point) }
+    }
+  }
+}
+
 // Tries every case, the nominal strip, and the peaks between them.
 fn survey_throughout(job: Job, design: Design, row: Row) -> RowSurvey {
   claim if result.meets_all(job, design) { is_sound_row(job, design, row) }
+  claim if result.meets_all(job, design) { has_sound_peaks(job, design, row) }
   claim if is_sound_row(job, design, row)
       and every point: Point { is_sound_at(job, design, row, point) } {
     result.meets_all(job, design)
@@ -304,6 +316,11 @@ pub fn assess(job: Job, design: Design) -> Assessment {
   claim if result.passes() {
     is_within_cell(job, result.stack)
       and every row in 0..row_count { is_sound_row(job, design, row) }
+  }
+
+  // Nor does it pass if a climb finds a strip between the cases that isn't sound.
+  claim if result.passes() {
+    every row in 0..row_count { has_sound_peaks(job, design, row) }
   }
 
   // It fails only if its stack doesn't fit, or some strip within the tolerances isn't sound.
