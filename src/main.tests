@@ -176,19 +176,32 @@ test "check plans exact fits, and rounds the spares and a cell's cost up" with s
       lanes 15-28: 1 x 64.000
       lanes 29-42: 1 x 61.500
       lanes 43-56: 1 x 59.000
-      buy 4 at 100.03: 400.12
+      buy 2 at 100.03: 200.06
     Shim: 0.200 mm brass, sheet 127.050 x 127.050 mm
       sheets 1, lanes per sheet 42, along
       lanes 1-7: 1 x 66.500, 1 x 59.000
       lanes 8-14: 1 x 64.000, 1 x 61.500
       buy 0 at 40.00: 0.00
-    Total: 400.12, or 133.38 a cell
+    Total: 200.06, or 66.69 a cell
     """
 
   with_tool(() => {
     write_file("order", tight_order)
     expect run_command("{good_check} --order order")
       == CommandResult { stdout: "{check_report}\n{order}\n" }
+  })
+}
+
+test "check buys no sheets that are on hand, though they're listed in two entries" with scenarios {
+  twice = sample_order_text
+    .replace(`1900, "on_hand": 0`, `1900, "on_hand": 16`)
+    .replace(`124, "width_mm": 62`, `72, "width_mm": 72`)
+    .replace(`2650.5, "on_hand": 0`, `1900, "on_hand": 16`)
+  with_tool(() => {
+    write_file("order", twice)
+    output = run_command("{good_check} --order order").stdout
+    expect output.contains("  buy 0 at 1900.00: 0.00\n")
+    expect output.ends_with("Total: 210.00, or 5.25 a cell\n")
   })
 }
 

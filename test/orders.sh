@@ -11,6 +11,10 @@ diff cheapest.out out
 "$PROGRAM" design job.json --order least_ceramic.json --least ceramic > out
 diff least_ceramic.out out
 
+# Sheets on hand in like entries make another design the cheapest.
+"$PROGRAM" design job.json --order like_sheets.json > out
+diff like_sheets.out out
+
 code=0
 "$PROGRAM" design job.json --order too_small.json > out 2> error || code=$?
 test "$code" = 2

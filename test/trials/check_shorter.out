@@ -61,10 +61,10 @@ Ceramic: 0.300 mm PZT-5H, sheet 30.850 x 67.300 mm
   lanes 15-28: 1 x 63.600
   lanes 29-42: 1 x 61.100
   lanes 43-56: 1 x 58.600
-  buy 4 at 100.03: 400.12
+  buy 2 at 100.03: 200.06
 Shim: 0.200 mm brass, sheet 127.050 x 127.050 mm
   sheets 1, lanes per sheet 42, along
   lanes 1-7: 1 x 66.100, 1 x 58.600
   lanes 8-14: 1 x 63.600, 1 x 61.100
   buy 0 at 40.00: 0.00
-Total: 400.12, or 133.38 a cell
+Total: 200.06, or 66.69 a cell
