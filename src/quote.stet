@@ -68,6 +68,17 @@ spec fn is_of(entry: Entry, name: Str, thickness: Length) -> Bool {
   entry.name == name and entry.thickness_mm == thickness
 }
 
+spec fn is_same_sheet(one: Entry, other: Entry) -> Bool {
+  is_of(one, other.name, other.thickness_mm)
+    and ((one.length_mm == other.length_mm and one.width_mm == other.width_mm)
+      or (one.length_mm == other.width_mm and one.width_mm == other.length_mm))
+}
+
+// How many of a sheet the workshop has, in all the entries that list it.
+spec fn owned(entries: [Entry], sheet: Entry) -> Int {
+  entries.sum(entry => if is_same_sheet(entry, sheet) { entry.on_hand } else { 0 })
+}
+
 // Whether some listed sheet of this stock can yield the pieces.
 spec fn is_sold(
   order: Order,
@@ -107,6 +118,11 @@ fn cheapest_of(
   claim (result is not none) == is_sold(order, entries, name, thickness, pieces)
   claim if result is some(plan) {
     plan.order == order and plan.pieces == pieces and is_best_buy(plan, entries, name, thickness)
+  }
+
+  // Only the sheets that the workshop lacks are bought.
+  claim if result is some(plan) {
+    sheets_to_buy(plan) == max(plan.sheets - owned(entries, plan.entry), 0)
   }
 
   var cheapest: Plan? = none

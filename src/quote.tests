@@ -1,4 +1,4 @@
-import ./helpers { passing_design, sample_job, sample_order }
+import ./helpers { Notch, passing_design, sample_job, sample_order }
 import ./job { Mm }
 import ./order { Cells, SparePercent }
 
@@ -68,4 +68,51 @@ test "the dearest order is exact" {
   job = sample_job()
   order = Order { ..sample_order(), cells: 1000, spare_percent: 100, ceramics: [narrow] }
   expect quote_for(job, order, passing_design(job))?.total() == Money(32_000_016_270)
+}
+
+type Few = Int where 0 <= it <= 2
+
+// There are few enough kinds that several listings are often of one sheet.
+data Listing { size: Few, is_turned: Bool, other_stock: Few?, price: Few, on_hand: Notch }
+
+fn Listing.entry(self) -> Entry {
+  (long, short) = [(Mm(72), Mm(72)), (Mm(124), Mm(62)), (Mm(124), Mm(72))][@size]
+  Entry {
+    name: if @other_stock == 1 { "PZT-5A" } else { "PZT-5H" },
+    thickness_mm: if @other_stock == 2 { 0.25 } else { 0.3 },
+    length_mm: if @is_turned { short } else { long },
+    width_mm: if @is_turned { long } else { short },
+    price: Money(3 - @price),
+    on_hand: @on_hand,
+  }
+}
+
+test "a sheet costs what it would if all of its like were listed in its entry" (
+  listings: List<Listing>,
+) {
+  var offers = List<(Money, Int)>()
+  for at, listing in listings {
+    alike = listings.filter(other => {
+      other.size == listing.size and (other.other_stock else 0) == (listing.other_stock else 0)
+    })
+
+    alone = Entry { ..listing.entry(), on_hand: alike.sum(other => Int(other.on_hand)) }
+    if bought_from([alone]) is some((_, cost)) { offers.push((cost, at)) }
+  }
+
+  expect bought_from(listings.map(listing => listing.entry()))
+    == offers.min().map(((cost, at)) => (at, cost))
+}
+
+test "splitting a count on hand between like entries never changes the cost" (
+  listings: List<Listing>,
+  whole: Listing,
+  moved: Notch,
+  is_turned: Bool,
+) {
+  others = listings.map(listing => listing.entry())
+  part = Listing { ..whole, is_turned, on_hand: min(moved, whole.on_hand) }
+  rest = Listing { ..whole, on_hand: whole.on_hand - part.on_hand }
+  expect bought_from([part.entry()] + others + [rest.entry()])?.1
+    == bought_from(others + [whole.entry()])?.1
 }
