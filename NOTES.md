@@ -21,6 +21,7 @@ None.
 10. With `--least cost`, no design that passes and can be cut costs less than the one chosen.
 11. The strips that are judged are the strips that are cut and priced, in width and in overhang.
 12. Without `--width-mm` and `--overhang-mm`, the job is used exactly as its file gives it.
+13. Splitting a sheet's count on hand between like entries at one price never changes the total.
 
 ## Other rules
 - One ceramic layer is driven at a time, along its poling. The upper one raises the dot, and the lower
@@ -68,6 +69,8 @@ With an order:
   direction is the one that needs fewer sheets, and along on a tie.
 - All of a material comes from one entry: the cheapest that can yield every piece, and the first listed
   on a tie. Sheets on hand are free, and the rest are bought whole. A cell's cost is rounded up.
+- Like entries may have more than 100,000 sheets on hand between them. The plan gives the sheet's size
+  the way round that the chosen entry lists it.
 - A mistake in the order is refused with exit code 2, even if the design would fail. An entry is a
   mistake if the job doesn't stock its name and thickness, as that kind of material.
 - An order's lists may be empty, or repeat a sheet. A sheet's sides are at least 0.001 mm.

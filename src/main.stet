@@ -6,7 +6,7 @@ import ./assessment { Assessment, assess }
 import ./choice { Choice }
 import ./job { InvalidInput, Job, parse_job }
 import ./order { Order, parse_order }
-import ./quote { Material, Quote, cheapest_plan, quote_for }
+import ./quote { Material, Quote, cheapest_purchase, quote_for }
 import ./report
 import ./search { Goal, assess_best }
 import ./trial { Trial }
@@ -62,7 +62,7 @@ fn sheets_to_order(assessment: Assessment, order: Order?) -> Quote? {
   (job, design, given) = (assessment.job, assessment.design, try order)
   if quote_for(job, given, design) is some(quote) { return quote }
 
-  uncut = Material.all.filter(material => cheapest_plan(job, given, design, material) is none)
+  uncut = Material.all.filter(material => cheapest_purchase(job, given, design, material) is none)
   names = uncut.map(material => "the {material.name} ({report.stock(design, material)})")
   fail InvalidInput { message: "no listed sheet fits {names.join(" or ")}" }
 }

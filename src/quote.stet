@@ -1,7 +1,7 @@
 // Chooses the sheets to buy for a display, and adds up what they cost.
 import ./cutting { Count, Pieces, Plan, can_yield, plan_cuts }
 import ./design { Design }
-import ./job { Job, Length }
+import ./job { Job, Length, Mm }
 import ./order { Entry, Money, Order }
 
 pub table Material | label: Str | pieces_per_strip: Count {
@@ -51,17 +51,20 @@ fn pieces_needed(job: Job, order: Order, design: Design, material: Material) -> 
   }
 }
 
-pub fn sheets_to_buy(plan: Plan) -> Int { max(plan.sheets - plan.entry.on_hand, 0) }
+// A plan, and how many of its sheet the workshop already has.
+pub data Purchase { plan: Plan, on_hand: Size }
 
-pub fn cost_of(plan: Plan) -> Money {
-  claim result.units
-    == if plan.sheets <= plan.entry.on_hand {
-      0
-    } else {
-      plan.entry.price.units * (plan.sheets - plan.entry.on_hand)
-    }
+pub fn Purchase.sheets_to_buy(self) -> Int { max(@plan.sheets - @on_hand, 0) }
 
-  plan.entry.price * sheets_to_buy(plan)
+pub fn Purchase.cost(self) -> Money {
+  claim result.units == due(@plan, @on_hand)
+
+  @plan.entry.price * @sheets_to_buy()
+}
+
+// The price of the sheets that aren't on hand, in hundredths.
+spec fn due(plan: Plan, on_hand: Int) -> Int {
+  if plan.sheets <= on_hand { 0 } else { plan.entry.price.units * (plan.sheets - on_hand) }
 }
 
 spec fn is_of(entry: Entry, name: Str, thickness: Length) -> Bool {
@@ -92,17 +95,51 @@ spec fn is_sold(
   }
 }
 
-// Whether a plan is for a listed sheet of this stock, and no other such sheet would cost less.
-spec fn is_best_buy(plan: Plan, entries: [Entry], name: Str, thickness: Length) -> Bool {
-  entries.has(plan.entry) and is_of(plan.entry, name, thickness) and every entry in entries {
-    if is_of(entry, name, thickness) { is_no_dearer(plan, entry) }
+// Whether a purchase is of a listed sheet of this stock, and counts all of that sheet on hand.
+spec fn is_offered(purchase: Purchase, entries: [Entry], name: Str, thickness: Length) -> Bool {
+  entries.has(purchase.plan.entry)
+    and is_of(purchase.plan.entry, name, thickness)
+    and purchase.on_hand == owned(entries, purchase.plan.entry)
+}
+
+// Whether it's also one that no other such sheet would cost less than.
+spec fn is_best_buy(purchase: Purchase, entries: [Entry], name: Str, thickness: Length) -> Bool {
+  is_offered(purchase, entries, name, thickness) and every entry in entries {
+    if is_of(entry, name, thickness) { is_no_dearer(purchase, entry, owned(entries, entry)) }
   }
 }
 
-spec fn is_no_dearer(plan: Plan, entry: Entry) -> Bool {
-  if plan_cuts(plan.order, entry, plan.pieces) returns found {
-    if found is some(other) { cost_of(plan) <= cost_of(other) }
+spec fn is_no_dearer(purchase: Purchase, entry: Entry, on_hand: Int) -> Bool {
+  if plan_cuts(purchase.plan.order, entry, purchase.plan.pieces) returns found {
+    if found is some(other) { due(purchase.plan, purchase.on_hand) <= due(other, on_hand) }
   }
+}
+
+// A sheet's sides, which are the same whichever way round it's listed.
+fn sides(entry: Entry) -> (Mm, Mm) {
+  (max(entry.length_mm, entry.width_mm), min(entry.length_mm, entry.width_mm))
+}
+
+// How many sheets of this stock are on hand in each size. A size with none is left out.
+fn count_on_hand(entries: [Entry], name: Str, thickness: Length) -> Map<(Mm, Mm), Size> {
+  claim every sheet: Entry {
+    if is_of(sheet, name, thickness) { (result.get(sides(sheet)) else 0) == owned(entries, sheet) }
+  }
+
+  var counts = Map<(Mm, Mm), Size>()
+  for done, entry in entries {
+    invariant every sheet: Entry {
+      if is_of(sheet, name, thickness) {
+        (counts.get(sides(sheet)) else 0) == owned(entries[..done], sheet)
+      }
+    }
+
+    if entry.on_hand > 0 and entry.thickness_mm == thickness and entry.name == name {
+      counts.get_or_insert(sides(entry), 0) += entry.on_hand
+    }
+  }
+
+  counts
 }
 
 // The first of the cheapest, or none if no listed sheet fits.
@@ -112,38 +149,47 @@ fn cheapest_of(
   name: Str,
   thickness: Length,
   pieces: Pieces,
-) -> Plan? {
+) -> Purchase? {
   from order, entries
 
   claim (result is not none) == is_sold(order, entries, name, thickness, pieces)
-  claim if result is some(plan) {
-    plan.order == order and plan.pieces == pieces and is_best_buy(plan, entries, name, thickness)
+  claim if result is some(best) {
+    best.plan.order == order
+      and best.plan.pieces == pieces
+      and is_best_buy(best, entries, name, thickness)
   }
 
   // Only the sheets that the workshop lacks are bought.
-  claim if result is some(plan) {
-    sheets_to_buy(plan) == max(plan.sheets - owned(entries, plan.entry), 0)
+  claim if result is some(best) {
+    best.sheets_to_buy() == max(best.plan.sheets - owned(entries, best.plan.entry), 0)
   }
 
-  var cheapest: Plan? = none
+  counts = count_on_hand(entries, name, thickness)
+  var cheapest: Purchase? = none
   for done, entry in entries {
     invariant (cheapest is not none) == is_sold(order, entries[..done], name, thickness, pieces)
     invariant if cheapest is some(best) {
-      best.order == order
-        and best.pieces == pieces
-        and is_best_buy(best, entries[..done], name, thickness)
+      best.plan.order == order
+        and best.plan.pieces == pieces
+        and is_offered(best, entries, name, thickness)
+        and every earlier in entries[..done] {
+          if is_of(earlier, name, thickness) {
+            is_no_dearer(best, earlier, owned(entries, earlier))
+          }
+        }
     }
 
     if entry.thickness_mm != thickness or entry.name != name { continue }
     plan = plan_cuts(order, entry, pieces) else continue
-    if cheapest is some(best) and cost_of(best) <= cost_of(plan) { continue }
-    cheapest = plan
+    purchase = Purchase { plan, on_hand: counts.get(sides(entry)) else 0 }
+    if cheapest is some(best) and best.cost() <= purchase.cost() { continue }
+    cheapest = purchase
   }
 
   cheapest
 }
 
-pub fn cheapest_plan(job: Job, order: Order, design: Design, material: Material) -> Plan? {
+pub fn cheapest_purchase(job: Job, order: Order, design: Design, material: Material) -> Purchase? {
   from order
 
   (name, thickness) = material.stock(design)
@@ -157,7 +203,7 @@ pub fn cheapest_plan(job: Job, order: Order, design: Design, material: Material)
 }
 
 // The sheets for a whole display.
-pub data Quote { ceramic: Plan, shim: Plan }
+pub data Quote { ceramic: Purchase, shim: Purchase }
 
 // The pieces for a display, at so many to a strip, written out apart from the code above.
 spec fn are_needed(pieces: Pieces, job: Job, order: Order, design: Design, per_strip: Int) -> Bool {
@@ -172,10 +218,10 @@ spec fn are_needed(pieces: Pieces, job: Job, order: Order, design: Design, per_s
 
 // Whether a quote is for the pieces of this design, from the cheapest sheets of its own stock.
 pub spec fn Quote.is_for(self, job: Job, design: Design) -> Bool {
-  order = @ceramic.order
-  @shim.order == order
-    and are_needed(@ceramic.pieces, job, order, design, 2)
-    and are_needed(@shim.pieces, job, order, design, 1)
+  order = @ceramic.plan.order
+  @shim.plan.order == order
+    and are_needed(@ceramic.plan.pieces, job, order, design, 2)
+    and are_needed(@shim.plan.pieces, job, order, design, 1)
     and is_best_buy(@ceramic, order.ceramics, design.ceramic.sheet.value.name, design.ceramic_mm)
     and is_best_buy(@shim, order.shims, design.shim.name, design.shim_mm)
 }
@@ -184,7 +230,10 @@ pub spec fn Quote.is_for(self, job: Job, design: Design) -> Bool {
 pub fn quote_for(job: Job, order: Order, design: Design) -> Quote? {
   from order
 
-  claim if result is some(quote) { quote.ceramic.order == order and quote.is_for(job, design) }
+  claim if result is some(quote) {
+    quote.ceramic.plan.order == order and quote.is_for(job, design)
+  }
+
   claim (result is not none)
     == (is_sold(
       order,
@@ -202,9 +251,9 @@ pub fn quote_for(job: Job, order: Order, design: Design) -> Quote? {
       ))
 
   Quote {
-    ceramic: try cheapest_plan(job, order, design, :ceramic),
-    shim: try cheapest_plan(job, order, design, :shim),
+    ceramic: try cheapest_purchase(job, order, design, :ceramic),
+    shim: try cheapest_purchase(job, order, design, :shim),
   }
 }
 
-pub fn Quote.total(self) -> Money { cost_of(@ceramic) + cost_of(@shim) }
+pub fn Quote.total(self) -> Money { @ceramic.cost() + @shim.cost() }

@@ -23,8 +23,8 @@ fn square(price: Money, on_hand: Int) -> Entry {
 // Which of these entries the passing design's ceramic comes from, and what that costs.
 fn bought_from(ceramics: [Entry]) -> (Int, Money)? {
   (job, order) = (sample_job(), Order { ..sample_order(), ceramics })
-  plan = try cheapest_plan(job, order, passing_design(job), :ceramic)
-  (try ceramics.find(plan.entry), cost_of(plan))
+  purchase = try cheapest_purchase(job, order, passing_design(job), :ceramic)
+  (try ceramics.find(purchase.plan.entry), purchase.cost())
 }
 
 test "sheets on hand are free, and those left over earn nothing" {
@@ -32,15 +32,28 @@ test "sheets on hand are free, and those left over earn nothing" {
   expect bought_from([square(0.1, on_hand)]) == (0, cost)
 }
 
+// It takes as many of these, but each width is another sheet.
+fn wider(extra: Mm, price: Money, on_hand: Int) -> Entry {
+  Entry { ..square(price, on_hand), width_mm: Mm(72) + extra }
+}
+
+test "like entries share their sheets on hand, and each keeps its own price" {
+  turned = Entry { ..wider(0.001, 2, 10), length_mm: 72.001, width_mm: 72 }
+  expect bought_from([wider(0.001, 3, 20), turned]) == (1, Money(2))
+  expect bought_from([wider(0.002, 3, 20), turned]) == (0, Money(33))
+  expect bought_from([square(3, 100_000), square(2, 100_000)]) == (0, Money(0))
+}
+
 test "the entry that costs least in all is taken, though its sheets are dearer" {
-  expect bought_from([square(10, 0), square(300, 30), square(10.01, 1)]) == (1, Money(300))
+  expect bought_from([square(10, 0), wider(0.001, 300, 30), wider(0.002, 10.01, 1)])
+    == (1, Money(300))
 
   large = Entry { ..square(300, 0), length_mm: 600, width_mm: 600 }
   expect bought_from([square(10, 0), large]) == (1, Money(300))
 }
 
 test "the first listed wins a tie" {
-  expect bought_from([square(2, 0), square(31, 30), square(1, 0)]) == (1, Money(31))
+  expect bought_from([square(2, 0), wider(0.001, 31, 30), square(1, 0)]) == (1, Money(31))
   expect bought_from([square(9, 31), square(0, 0)]) == (0, Money(0))
 }
 

@@ -1,11 +1,11 @@
 // Words an assessment and its order for the workshop.
 import unicode
 import ./assessment { Assessment, Extreme }
-import ./cutting { Plan, Run }
+import ./cutting { Run }
 import ./design { Design, Row, row_count }
 import ./job { Job }
 import ./limits { Dimension, Measure }
-import ./quote { Material, Quote, cost_of, sheets_to_buy, strips_needed }
+import ./quote { Material, Purchase, Quote, strips_needed }
 import ./stack { Dot }
 import ./tolerance { Factor, Specimen, Tolerances, case_count }
 
@@ -198,7 +198,8 @@ fn lane_contents(job: Job, design: Design, run: Run) -> Text {
   lengths.join(", ")
 }
 
-fn cutting_plan(job: Job, design: Design, material: Material, plan: Plan) -> Text {
+fn cutting_plan(job: Job, design: Design, material: Material, purchase: Purchase) -> Text {
+  plan = purchase.plan
   size = "{plan.entry.length_mm} x {plan.entry.width_mm} mm"
   var text = "{material.label}: {stock(design, material)}, sheet {size}\n"
   text += "  sheets {plan.sheets}, lanes per sheet {plan.lanes_per_sheet}, {plan.direction.name}\n"
@@ -210,14 +211,14 @@ fn cutting_plan(job: Job, design: Design, material: Material, plan: Plan) -> Tex
     first += run.lanes
   }
 
-  text + "  buy {sheets_to_buy(plan)} at {plan.entry.price}: {cost_of(plan)}\n"
+  text + "  buy {purchase.sheets_to_buy()} at {plan.entry.price}: {purchase.cost()}\n"
 }
 
 pub fn describe_order(assessment: Assessment, quote: Quote) -> Text {
   // Nothing is ever ordered for a design that fails.
   proved require assessment.passes(), quote.is_for(assessment.job, assessment.design)
 
-  (job, design, order) = (assessment.job, assessment.design, quote.ceramic.order)
+  (job, design, order) = (assessment.job, assessment.design, quote.ceramic.plan.order)
   "Order: cells {order.cells}, strips of each length {strips_needed(order)}\n"
     + cutting_plan(job, design, :ceramic, quote.ceramic)
     + cutting_plan(job, design, :shim, quote.shim)
