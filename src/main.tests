@@ -380,3 +380,31 @@ test "design passes over a dot that only stays up between its tolerance cases" w
     expect finer.exit_code == 0 and finer.stdout.contains("Drive    300 V")
   })
 }
+
+const high_rest_report: Str = embed "../test/failures/high_rest.out"
+const low_volts_report: Str = embed "../test/failures/low_volts.out"
+const brittle_shim_report: Str = embed "../test/failures/brittle_shim.out"
+
+test "a line that fails for every dot says so, though one row is the worst" with scenarios {
+  best = "--ceramic PZT-5H --ceramic-mm 0.25 --shim glass-epoxy --shim-mm 0.3"
+  with_tool(() => {
+    expect run_command(good_check.replace("280", "200"))
+      == CommandResult { exit_code: 1, stdout: low_volts_report }
+
+    write_file("job", sample_text.replace("0.35", "0.67"))
+    expect run_command("check job {best} --length-mm 46.5 --volts 240")
+      == CommandResult { exit_code: 1, stdout: high_rest_report }
+  })
+}
+
+test "a failure names each dot that fails, and shows a shim that's overstrained" with scenarios {
+  job = sample_text
+    .replace("1200", "195")
+    .replace(`"width_tolerance_mm": 0.05`, `"width_tolerance_mm": 0`)
+    .replace(`"stop_tolerance_mm": 0.03`, `"stop_tolerance_mm": 0`)
+    .replace(`"min_holding_force_mn": 50`, `"min_holding_force_mn": 58.2`)
+  with_tool(() => {
+    write_file("job", job)
+    expect run_command(good_check) == CommandResult { exit_code: 1, stdout: brittle_shim_report }
+  })
+}

@@ -8,7 +8,7 @@ Drive    280 V
 
 Check            Worst  Limit                     Result  Where
 dot height       0.515  at least 0.5 mm           ok      dots 7 and 8
-holding force     41.1  at least 50 mN            FAILS   dots 7 and 8
+holding force     41.1  at least 50 mN            FAILS   all dots
 lowered dot     -0.136  at most 0 mm              ok      dots 1 and 4
 ceramic strain   557.7  at most 600 microstrain   ok      dots 1 and 4
 shim strain      204.6  at most 1200 microstrain  ok      dots 1 and 4
