@@ -1,4 +1,8 @@
-import ./helpers { sample_design, sample_job }
+import ./assessment { assess_cases }
+import ./bender { Behavior, solve }
+import ./helpers { Notch, passing_design, sample_design, sample_job }
+import ./job { Mm }
+import ./tolerance { Case, factor_count }
 
 test "a figure that just misses its limit isn't rounded onto it" {
   expect figure(:holding_force, 49.99) == "49.9"
@@ -23,4 +27,73 @@ test "the side view shows each pin rising in front of the strips above" {
     "###=================================|=    |   52.000 mm",
     "###=======================================|=  54.500 mm",
   ]
+}
+
+type Cases = List<Case> where 1 <= it.size <= 4
+
+// The sample, with its limits taken from the strips of drawn rows. So some rows tend to fail, while
+// another is exactly on its limit.
+data Draw { length: Notch, volts: Notch, cases: Cases, limits: List<(Measure, Row)> }
+
+fn Draw.design(self, job: Job) -> Design {
+  Design { ..passing_design(job), length_mm: Mm(60 - @length), volts: 300 - 10 * @volts }
+}
+
+fn Draw.strips(self, job: Job, row: Row) -> List<Behavior> {
+  @cases.map(case => solve(job, Tolerances(job, @design(job), row).specimen(case)))
+}
+
+fn Draw.job(self) -> Job {
+  var job = sample_job()
+  for (measure, row) in @limits {
+    worst = @strips(job, row).max_by(strip => measure.badness(strip)) else panic("there's a case")
+    value = max(measure.value(worst), 0.001)
+    match measure {
+      :dot_height => job.reading.min_height_mm = Mm.units((value * 1e3).to_int_clamped(1, 1000))
+      :holding_force => job.reading.min_holding_force_mn = value
+      :lowered_height => job.pin.rest_height_mm = Mm.units(350 + 100 * row)
+      :ceramic_strain => job.ceramics[1].sheet.value.max_microstrain = value
+      :shim_strain => job.shims[0].max_microstrain = value
+      :field => job.ceramics[1].max_field_v_per_mm = value / 2.0
+      :volts => job.supply.max_volts = 100
+    }
+  }
+
+  job
+}
+
+// The dots that a line of the checks names after FAILS.
+fn dots_named(line: Str) -> List<Int> {
+  place = line.cut_text("FAILS").1 else return []
+  if place.trim() == "all dots" { return [1, 2, 3, 4, 5, 6, 7, 8] }
+  place.replace(",", "").words().filter_map(word => word.to_int())
+}
+
+test "a line names exactly the dots that break its limit, in rising order" (draw: Draw) {
+  job = draw.job()
+  design = draw.design(job)
+  lines = checks(assess_cases(job, design, draw.cases)).lines()
+  for at, measure in Measure.all {
+    limit = measure.limit(job, design)
+    broken = [1, 2, 3, 4, 5, 6, 7, 8].filter(dot => {
+      row = [0, 1, 2, 0, 1, 2, 3, 3][dot - 1]
+      draw.strips(job, row).any(strip => not measure.meets(measure.value(strip), limit))
+    })
+
+    expect dots_named(lines[at + 1]) == broken
+  }
+}
+
+test "the most strained strip is the worst for a strain that fails" (draw: Draw) {
+  job = draw.job()
+  design = draw.design(job)
+  assessment = assess_cases(job, design, draw.cases)
+  var shown = Specimen { values: [0.0; factor_count] }
+  for index, line in extreme_cases(assessment).lines()[2..] {
+    shown.values[index] = line.words().filter_map(word => word.to_float())[1]
+  }
+
+  strain = [Measure.ceramic_strain, :shim_strain].first_where(kind => not assessment.meets(kind))
+    else Measure.ceramic_strain
+  expect (strain.value(solve(job, shown)) - assessment.worst(strain).value).abs() < 1e-6
 }
