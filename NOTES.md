@@ -22,6 +22,7 @@ None.
 11. The strips that are judged are the strips that are cut and priced, in width and in overhang.
 12. Without `--width-mm` and `--overhang-mm`, the job is used exactly as its file gives it.
 13. Splitting a sheet's count on hand between like entries at one price never changes the total.
+14. A line that fails names exactly the dots that break its limit.
 
 ## Other rules
 - One ceramic layer is driven at a time, along its poling. The upper one raises the dot, and the lower

@@ -4,7 +4,7 @@ import ./climb { highest_peak, only_peak }
 import ./design { Design, Row, row_count }
 import ./job { Job, Mm }
 import ./limits { Dimension, Measure }
-import ./stack { Distance, Stack, Travel, max_travel }
+import ./stack { Distance, Dot, Stack, Travel, max_travel }
 import ./tolerance { Case, Point, Tolerances, all_cases, case_count, nominal }
 
 // The worst value of a measure, and where it occurs.
@@ -363,6 +363,20 @@ pub fn Assessment.worst(self, measure: Measure) -> Extreme {
 
 pub fn Assessment.meets(self, measure: Measure) -> Bool {
   measure.meets(@worst(measure).value, measure.limit(@job, @design))
+}
+
+// The dots whose strips break a measure's limit.
+pub fn Assessment.failing_dots(self, measure: Measure) -> List<Dot> {
+  claim every dot: Dot {
+    result.has(dot)
+      != measure.meets(@rows[dot.row].worst(measure).value, measure.limit(@job, @design))
+  }
+
+  // A limit that's missed always has a dot to show for it, and one that's met never does.
+  claim result.is_empty() == @meets(measure)
+
+  limit = measure.limit(@job, @design)
+  Dot.all.filter(dot => not measure.meets(@rows[dot.row].worst(measure).value, limit))
 }
 
 pub fn Assessment.fits(self, dimension: Dimension) -> Bool {

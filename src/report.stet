@@ -25,11 +25,25 @@ fn figure(measure: Measure, value: F64) -> Text {
   shown.to_fixed(digits)
 }
 
-fn dot_numbers(row: Row) -> List<Text> {
-  Dot.all.filter(dot => dot.row == row).map(dot => "{dot.number}")
+fn dots_of(row: Row) -> List<Dot> { Dot.all.filter(dot => dot.row == row) }
+
+fn dot_numbers(dots: [Dot]) -> List<Text> { dots.map(dot => "{dot.number}") }
+
+// There are at least two, since the dots of a row have like strips.
+fn name_dots(dots: [Dot]) -> Text {
+  if dots.size == Dot.all.size { return "all dots" }
+  numbers = dot_numbers(dots)
+  last = numbers.size - 1
+  "dots {numbers[..last].join(", ")} and {numbers[last]}"
 }
 
-fn dots_of(row: Row) -> Text { "dots {dot_numbers(row).join(" and ")}" }
+// A line that fails names every dot that breaks its limit. One that's ok names the worst.
+fn place(assessment: Assessment, measure: Measure) -> Text {
+  if not assessment.meets(measure) { return name_dots(assessment.failing_dots(measure)) }
+  worst = assessment.worst(measure)
+  is_everywhere = assessment.rows.all(row => row.worst(measure).value == worst.value)
+  name_dots(if is_everywhere { Dot.all } else { dots_of(worst.row) })
+}
 
 fn mark(is_met: Bool) -> Text {
   if is_met { "ok" } else { "FAILS" }
@@ -67,14 +81,12 @@ fn checks(assessment: Assessment) -> Text {
     worst = assessment.worst(measure)
     bound = if measure.is_minimum { "at least" } else { "at most" }
     limit = "{bound} {measure.limit(assessment.job, assessment.design)} {measure.unit}"
-    is_everywhere = assessment.rows.all(row => row.worst(measure).value == worst.value)
-    place = if is_everywhere { "all dots" } else { dots_of(worst.row) }
     lines.push([
       measure.label,
       figure(measure, worst.value),
       limit,
       mark(assessment.meets(measure)),
-      place,
+      place(assessment, measure),
     ])
   }
 
@@ -132,7 +144,7 @@ fn side_view(job: Job, design: Design) -> Text {
 
   var numbers = " ".repeat(first_pin - 1), surface = "-".repeat(first_pin), pile = ""
   for row in 0..row_count {
-    numbers += dot_numbers(row).join(",").pad_end(pitch)
+    numbers += dot_numbers(dots_of(row)).join(",").pad_end(pitch)
     surface += "o".pad_end(pitch, '-')
     strip = "###".pad_end(first_pin + pitch * row, '=') + "|="
     lower_pins = "| ".pad_start(pitch).repeat(row_count - 1 - row)
@@ -151,12 +163,13 @@ fn extreme_cases(assessment: Assessment) -> Text {
   // All the dots that fall short hold nothing, so their heights have to tell them apart.
   least_force = assessment.worst(:holding_force)
   weakest = if least_force.value > 0.0 { least_force } else { assessment.worst(:dot_height) }
-  strongest = assessment.worst(:ceramic_strain)
+  is_shim_at_fault = assessment.meets(:ceramic_strain) and not assessment.meets(:shim_strain)
+  strongest = assessment.worst(if is_shim_at_fault { :shim_strain } else { :ceramic_strain })
   (weak, strong) = (specimen(assessment, weakest), specimen(assessment, strongest))
 
   var lines: List<List<Text>> = [
     ["Tolerance case", "Weakest", "Most strained"],
-    ["strips of", dots_of(weakest.row), dots_of(strongest.row)],
+    ["strips of", name_dots(dots_of(weakest.row)), name_dots(dots_of(strongest.row))],
   ]
 
   for factor in Factor.all {
