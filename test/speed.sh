@@ -18,3 +18,28 @@ search() {
 # One ceramic thickness and one shim, at steps of 0.1 mm and 1 V.
 search 162300 job.json
 diff design.out out
+
+# The speed mustn't depend on which way the designs improve, so this tries each goal on a thin and a
+# thick laminate, with a force that can be held and one that can't.
+for mm in 0.15 0.3; do
+  for force in 20 300; do
+    sed "s/\[0.25\]/[$mm]/; s/force_mn\": 50/force_mn\": $force/; s/step_mm\": 0.1/step_mm\": 0.05/" \
+      job.json > "$mm-mm-$force-mn"
+    for goal in ceramic depth height volts; do
+      search 324300 "$mm-mm-$force-mn" --least "$goal"
+    done
+  done
+done
+
+# Nor on whether the fine steps are those of length or of voltage.
+sed 's/step_mm": 0.1/step_mm": 0.001/; s/step_volts": 1/step_volts": 10/' job.json > fine-lengths
+search 1620030 fine-lengths
+sed 's/step_mm": 0.1/step_mm": 1/; s/max_volts": 300/max_volts": 10000/' job.json > many-volts
+search 540000 many-volts
+
+# Nor on the ceramics having the same worst cases. These two have wide and unlike tolerances.
+sed '/PZT-5A/,/}/ { s/tolerance_mm": 0.01/tolerance_mm": 0/; s/percent": 5/percent": 40/; }
+  /PZT-5H/,/}/ { s/tolerance_mm": 0.01/tolerance_mm": 0.06/; s/percent": 5/percent": 0/; }
+  s/microstrain": 600/microstrain": 1800/
+  s/step_mm": 0.5/step_mm": 0.2/; s/step_volts": 10/step_volts": 1/' library.json > unlike
+search 4536000 unlike
