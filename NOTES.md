@@ -43,7 +43,8 @@ None.
 - A strip that's narrower than its widest is set against the gap between the piles.
 - A strip's room to rise counts on the end stop, so strips mustn't be driven without their pins.
 - The stack's height includes a clearance above and below, and its width one before the next cell.
-- Ties in the search go to less ceramic, then fewer volts, then a lower stack.
+- Ties in the search go to less ceramic, then fewer volts, then a lower stack. The order in which
+  lengths and voltages are tried never changes the answer.
 - The search keeps to lengths that fit the cell's depth, or to the shortest if none does. Among those
   designs, the nearest miss breaks the fewest limits, and of those, breaks them by the least in
   proportion. So `check` may find a longer design that breaks fewer.

@@ -1,4 +1,5 @@
 // Finds the best design that the stock, the cutting step and the supply's settings allow.
+import random
 import ./assessment { Assessment, assess, assess_cases, some_cases_are_kinder }
 import ./design { Design, FreeLength, row_count }
 import ./job { Ceramic, Job, Length, Mm, Volts }
@@ -175,6 +176,7 @@ data Rank {
   ceramic: Int,
   volts: Int,
   height: Int,
+  length: Int,  // so that a tie doesn't go by the order in which the lengths are tried
 }
 
 Rank is Ordered
@@ -232,6 +234,7 @@ fn rank(assessment: Assessment, goal: Goal, price: Money?) -> Rank {
     ceramic,
     volts: design.volts,
     height: assessment.stack.height.units,
+    length: design.length_mm.units,
   }
 }
 
@@ -363,6 +366,15 @@ fn candidates(job: Job, aim: Aim, length: FreeLength) -> List<Candidate> {
   designs.map(design => Candidate { design, price: price_of(job, aim, design) })
 }
 
+// A design is tried in all its cases before it takes the lead, which takes thousands of times as
+// long as ruling one out. In rising order, step after step can beat the one before. In a random
+// order only a few do, however many there are. The order never changes which design is the best.
+fn scattered<T>(take steps: List<T>, seed: Int) -> List<T> {
+  var rng = random.new(seed)
+  rng.shuffle(edit steps)
+  steps
+}
+
 // Challenges with every laminate and voltage, at one length.
 fn Leader.challenge_at(edit self, job: Job, aim: Aim, length: FreeLength, should_climb: Bool) {
   from job
@@ -384,7 +396,7 @@ fn Leader.challenge_at(edit self, job: Job, aim: Aim, length: FreeLength, should
     }
   }
 
-  (listed, all_volts) = (candidates(job, aim, length), voltages(job))
+  (listed, all_volts) = (candidates(job, aim, length), scattered(voltages(job), length.units))
   for tried, volts in all_volts {
     invariant if should_climb {
       every earlier in all_volts[..tried] {
@@ -430,11 +442,12 @@ fn best_from(job: Job, aim: Aim, first: Design, should_climb: Bool) -> Design {
   opening = if should_climb { assess(job, first) } else { assess_cases(job, first, all_cases()) }
   var leader = Leader {
     design: first,
-    rank: rank(opening, aim.goal, price_of(job, aim, first)),
+    // The first design keeps the lead on a tie, even with a shorter one.
+    rank: Rank { ..rank(opening, aim.goal, price_of(job, aim, first)), length: 0 },
     suspects: deciding_cases(opening),
   }
 
-  all_lengths = lengths(job)
+  all_lengths = scattered(lengths(job), 0)
   for done, length in all_lengths {
     invariant leader.is_sound(job, aim, first, should_climb)
     invariant every design: Design {

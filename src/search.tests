@@ -1,6 +1,6 @@
 // Compares the search with a model that assesses every design in full, and then applies the rules
 // in NOTES.md one after another.
-import ./helpers { Notch, between, first_design, is_close, sample_job }
+import ./helpers { Notch, between, first_design, is_close, passing_design, sample_job }
 import ./job { Sheet }
 import ./order { Entry }
 
@@ -209,6 +209,25 @@ test "ties go to less ceramic, then fewer volts, then a lower stack" {
 
   job.ceramics[1].sheet.value.thicknesses_mm = [stronger_mm]
   expect describe(checked_best(job, :depth, assess_everything(job)).design) == expected
+}
+
+test "a tie between two lengths goes to the shorter, whichever is tried first" {
+  var job = easy_job()
+  job.shims[0].thickness_tolerance_mm = 0
+
+  // These two use as much ceramic, and their stacks are as high.
+  worse = passing_design(job)
+  short = Design { ..worse, ceramic_mm: 0.255, shim_mm: 0.052, length_mm: 39.25 }
+  long = Design { ..worse, ceramic_mm: 0.25, shim_mm: 0.116, length_mm: 40.25 }
+  ranks = [worse, short, long].map(design => rank(assess(job, design), :ceramic, Money(0)))
+  expect ranks[1].misses == 0 and ranks[1] == Rank { ..ranks[2], length: ranks[1].length }
+
+  var leader = Leader { design: worse, rank: ranks[0], suspects: [0] }
+  for design in each([short, long], [long, short]) {
+    leader.challenge(job, Aim { goal: :ceramic }, design, Money(0), should_climb: true)
+  }
+
+  expect leader.design.length_mm == short.length_mm
 }
 
 // Its brittle shim passes in every tolerance case, and fails between them.
