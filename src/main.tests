@@ -408,3 +408,24 @@ test "a failure names each dot that fails, and shows a shim that's overstrained"
     expect run_command(good_check) == CommandResult { exit_code: 1, stdout: brittle_shim_report }
   })
 }
+
+const copper = "نحاس"
+
+test "a name is the same with a direction mark in the job, order or command" with scenarios {
+  with_tool(() => {
+    with_brass = run_command("{good_check} --order order").stdout
+    write_file("job", sample_text.replace("brass", `نحاس\u200f`))
+    write_file("order", sample_order_text.replace("brass", `\u061cنحاس`))
+    expect run_command("{good_check.replace("brass", "\u{200e}{copper}")} --order order")
+      == CommandResult { stdout: with_brass.replace("brass", copper) }
+  })
+}
+
+test "a name that's refused for a character that can't be seen says which" with scenarios {
+  with_tool(() => {
+    write_file("job", sample_text.replace("brass", `\u202bنحاس`))
+    expect run_command("design job") == refused(
+      "job: line 28: shims[0].name: can't be blank or hold control characters, but has U+202B"
+    )
+  })
+}
