@@ -40,6 +40,13 @@ test "a name can't send control codes to the terminal" {
   expect refusal("brass", `\u001b[2J`).ends_with("can't be blank or hold control characters")
 }
 
+test "the rules for a name apply to what's left without its direction marks" {
+  expect refusal("brass", each(`\u200f`, `\u200e \u061c`))
+    == "line 28: shims[0].name: can't be blank or hold control characters"
+  expect refusal("PZT-5A", `PZT-5H\u200f`).ends_with("two ceramics share a name")
+  expect refusal("glass-epoxy", `\u200ebrass`).ends_with("two shims share a name")
+}
+
 test "a cell whose pins can't be placed is refused, and one that just fits isn't" {
   expect refusal(`"overhang_mm": 1`, `"overhang_mm": 1.4`) == "accepted"
   expect refusal(`"overhang_mm": 1`, `"overhang_mm": 1.401`).contains("wouldn't clear the tip")

@@ -1,4 +1,6 @@
-import ./helpers { sample_job, sample_order, sample_order_text }
+import ./choice { Choice }
+import ./helpers { sample_job, sample_order, sample_order_text, sample_text }
+import ./job { parse_job }
 
 const fields: List<(Text, Text)> = [
   ("cells", "40"),
@@ -70,4 +72,54 @@ test "a sheet that the job doesn't stock is refused" {
     == "ceramics[2]: PZT-5A isn't stocked at 0.260 mm, only at 0.150, 0.200, 0.250, 0.300"
   expect refusal("0.05", "0.3")
     == "shims[0]: brass isn't stocked at 0.300 mm, only at 0.050, 0.100, 0.150, 0.200"
+}
+
+table Mark      | char: Char {
+  left_to_right | '\u{200e}'
+  right_to_left | '\u{200f}'
+  arabic_letter | '\u{61c}'
+}
+
+// Puts each mark somewhere in a name.
+fn marked(name: Str, marks: [(u8, Mark)]) -> Text {
+  var chars = name.char_list()
+  for (at, mark) in marks { chars.insert(Int(at) % (chars.size + 1), mark.char) }
+  chars.map(char => "{char}").join("")
+}
+
+// The sample's two materials, with marks in their names.
+data Pasted { ceramic: List<(u8, Mark)>, shim: List<(u8, Mark)> }
+
+fn Pasted.into(self, file: Str) -> Text {
+  file.replace("PZT-5H", marked("PZT-5H", @ceramic)).replace("brass", marked("brass", @shim))
+}
+
+test "direction marks make no difference, in any name and wherever it's given" (
+  in_job: Pasted,
+  in_order: Pasted,
+  in_command: Pasted,
+) {
+  job = parse_job(in_job.into(sample_text))
+  expect job == sample_job()
+  expect parse_order(in_order.into(sample_order_text), job) == sample_order()
+
+  choice = Choice {
+    ceramic: in_command.into("PZT-5H"),
+    ceramic_mm: 0.3,
+    shim: in_command.into("brass"),
+    shim_mm: 0.2,
+    length_mm: 52,
+    volts: 280,
+  }
+
+  design = choice.design(job)
+  expect design.ceramic == job.ceramics[1] and design.shim == job.shims[0]
+}
+
+test "any other character that a name is refused for is given, if it's the first" (
+  marks: List<(u8, Mark)>,
+) {
+  code = each("0000", "0009", "001B", "007F", "0085", "2028", "202A", "202E", "2066", "2069")
+  name = "{marked("br", marks)}\\u{code}ass\\u202b"
+  expect refusal("brass", name).ends_with("control characters, but has U+{code}")
 }
