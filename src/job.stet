@@ -2,6 +2,7 @@
 import format
 import json { Json }
 import scan
+import ./name { Name, without_direction_marks }
 
 // A whole number of micrometres, so that questions of fit have exact answers.
 pub type Mm = Decimal(3)
@@ -16,12 +17,7 @@ pub type Force = F64 where 0.0 <= it <= 1e6, "must be 0 to 1000000"
 pub type Positive = F64 where 0.001 <= it <= 1e6, "must be 0.001 to 1000000"
 pub type D31 = F64 where 0.001 <= it <= 1e4, "must be 0.001 to 10000, without its minus sign"
 
-pub type Name = Text where is_name(it), "can't be blank or hold control characters"
 pub type Thicknesses = List<Length> where it.size > 0, "can't be empty"
-
-fn is_name(text: Str) -> Bool {
-  not text.is_blank() and not text.char_list().any(char => char.is_unsafe_to_print())
-}
 
 // A material that's stocked in several thicknesses.
 pub data Sheet {
@@ -128,17 +124,19 @@ pub fn Sheet.check_stocked(self, thickness: Length) {
   fail InvalidInput { message: "{@name} isn't stocked at {thickness} mm, only at {stocked}" }
 }
 
-pub fn Job.ceramic_named(self, name: Str) -> read Ceramic {
+pub fn Job.ceramic_named(self, given: Str) -> read Ceramic {
   from self
 
-  @ceramics.first_where(stocked => stocked.sheet.value.name == name)
+  name = without_direction_marks(given)
+  @ceramics.first_where(stocked => Str(stocked.sheet.value.name) == name)
     else fail InvalidInput { message: "the stock has no ceramic named {name}" }
 }
 
-pub fn Job.shim_named(self, name: Str) -> read Sheet {
+pub fn Job.shim_named(self, given: Str) -> read Sheet {
   from self
 
-  @shims.first_where(stocked => stocked.name == name)
+  name = without_direction_marks(given)
+  @shims.first_where(stocked => Str(stocked.name) == name)
     else fail InvalidInput { message: "the stock has no shim named {name}" }
 }
 

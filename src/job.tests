@@ -37,7 +37,8 @@ test "parts that contradict each other are refused" {
 }
 
 test "a name can't send control codes to the terminal" {
-  expect refusal("brass", `\u001b[2J`).ends_with("can't be blank or hold control characters")
+  expect refusal("brass", `\u001b[2J`)
+    .ends_with("can't be blank or hold control characters, but has U+001B")
 }
 
 test "the rules for a name apply to what's left without its direction marks" {

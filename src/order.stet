@@ -1,6 +1,7 @@
 // The order file, which gives the display's size, what sawing wastes and the sheets that are sold.
 import json { Json }
-import ./job { InvalidInput, Job, Length, Mm, Name, parse_strictly }
+import ./job { InvalidInput, Job, Length, Mm, parse_strictly }
+import ./name { Name }
 
 pub type Money = Decimal(2)
 
@@ -35,13 +36,13 @@ Order is Json
 pub fn parse_order(text: Str, job: Job) -> Order {
   order = parse_strictly<Order>(text)
   for index, entry in order.ceramics {
-    job.ceramic_named(entry.name).sheet.value.check_stocked(entry.thickness_mm) catch e {
+    job.ceramic_named(Str(entry.name)).sheet.value.check_stocked(entry.thickness_mm) catch e {
       fail InvalidInput { message: "ceramics[{index}]: {e.message}" }
     }
   }
 
   for index, entry in order.shims {
-    job.shim_named(entry.name).check_stocked(entry.thickness_mm) catch e {
+    job.shim_named(Str(entry.name)).check_stocked(entry.thickness_mm) catch e {
       fail InvalidInput { message: "shims[{index}]: {e.message}" }
     }
   }

@@ -2,6 +2,7 @@
 import ./cutting { Count, Pieces, Plan, can_yield, plan_cuts }
 import ./design { Design }
 import ./job { Job, Length, Mm }
+import ./name { Name }
 import ./order { Entry, Money, Order }
 
 pub table Material | label: Str | pieces_per_strip: Count {
@@ -10,7 +11,7 @@ pub table Material | label: Str | pieces_per_strip: Count {
 }
 
 // The name and thickness of what a design uses.
-pub fn Material.stock(self, design: Design) -> (Str, Length) {
+pub fn Material.stock(self, design: Design) -> (read Name, Length) {
   from design
 
   match self {
@@ -67,7 +68,7 @@ spec fn due(plan: Plan, on_hand: Int) -> Int {
   if plan.sheets <= on_hand { 0 } else { plan.entry.price.units * (plan.sheets - on_hand) }
 }
 
-spec fn is_of(entry: Entry, name: Str, thickness: Length) -> Bool {
+spec fn is_of(entry: Entry, name: Name, thickness: Length) -> Bool {
   entry.name == name and entry.thickness_mm == thickness
 }
 
@@ -86,7 +87,7 @@ spec fn owned(entries: [Entry], sheet: Entry) -> Int {
 spec fn is_sold(
   order: Order,
   entries: [Entry],
-  name: Str,
+  name: Name,
   thickness: Length,
   pieces: Pieces,
 ) -> Bool {
@@ -96,14 +97,14 @@ spec fn is_sold(
 }
 
 // Whether a purchase is of a listed sheet of this stock, and counts all of that sheet on hand.
-spec fn is_offered(purchase: Purchase, entries: [Entry], name: Str, thickness: Length) -> Bool {
+spec fn is_offered(purchase: Purchase, entries: [Entry], name: Name, thickness: Length) -> Bool {
   entries.has(purchase.plan.entry)
     and is_of(purchase.plan.entry, name, thickness)
     and purchase.on_hand == owned(entries, purchase.plan.entry)
 }
 
 // Whether it's also one that no other such sheet would cost less than.
-spec fn is_best_buy(purchase: Purchase, entries: [Entry], name: Str, thickness: Length) -> Bool {
+spec fn is_best_buy(purchase: Purchase, entries: [Entry], name: Name, thickness: Length) -> Bool {
   is_offered(purchase, entries, name, thickness) and every entry in entries {
     if is_of(entry, name, thickness) { is_no_dearer(purchase, entry, owned(entries, entry)) }
   }
@@ -121,7 +122,7 @@ fn sides(entry: Entry) -> (Mm, Mm) {
 }
 
 // How many sheets of this stock are on hand in each size. A size with none is left out.
-fn count_on_hand(entries: [Entry], name: Str, thickness: Length) -> Map<(Mm, Mm), Size> {
+fn count_on_hand(entries: [Entry], name: Name, thickness: Length) -> Map<(Mm, Mm), Size> {
   claim every sheet: Entry {
     if is_of(sheet, name, thickness) { (result.get(sides(sheet)) else 0) == owned(entries, sheet) }
   }
@@ -146,7 +147,7 @@ fn count_on_hand(entries: [Entry], name: Str, thickness: Length) -> Map<(Mm, Mm)
 fn cheapest_of(
   order: Order,
   entries: [Entry],
-  name: Str,
+  name: Name,
   thickness: Length,
   pieces: Pieces,
 ) -> Purchase? {
