@@ -70,7 +70,8 @@ With an order:
 - Pieces go longest first, each into the first lane with room, and lanes fill sheets in order. The
   direction is the one that needs fewer sheets, and along on a tie.
 - All of a material comes from one entry: the cheapest that can yield every piece, and the first listed
-  on a tie. Sheets on hand are free, and the rest are bought whole. A cell's cost is rounded up.
+  on a tie. Sheets on hand, in it and in like entries, are free, and the rest are bought whole. A
+  cell's cost is rounded up.
 - Like entries may have more than 100,000 sheets on hand between them. The plan gives the sheet's size
   the way round that the chosen entry lists it.
 - A mistake in the order is refused with exit code 2, even if the design would fail. An entry is a
