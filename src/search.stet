@@ -369,7 +369,9 @@ fn candidates(job: Job, aim: Aim, length: FreeLength) -> List<Candidate> {
 // A design is tried in all its cases before it takes the lead, which takes thousands of times as
 // long as ruling one out. In rising order, step after step can beat the one before. In a random
 // order only a few do, however many there are. The order never changes which design is the best.
-fn scattered<T>(take steps: List<T>, seed: Int) -> List<T> {
+fn scattered<T: Equal>(take steps: List<T>, seed: Int) -> List<T> {
+  claim every step: T { result.has(step) == (old steps).has(step) }
+
   var rng = random.new(seed)
   rng.shuffle(edit steps)
   steps
@@ -397,6 +399,11 @@ fn Leader.challenge_at(edit self, job: Job, aim: Aim, length: FreeLength, should
   }
 
   (listed, all_volts) = (candidates(job, aim, length), scattered(voltages(job), length.units))
+  prove every volts: Volts {
+    if can_supply(job, volts) { all_volts.has(volts) }
+  }
+
+  prove every volts in all_volts { can_supply(job, volts) }
   for tried, volts in all_volts {
     invariant if should_climb {
       every earlier in all_volts[..tried] {
@@ -448,6 +455,11 @@ fn best_from(job: Job, aim: Aim, first: Design, should_climb: Bool) -> Design {
   }
 
   all_lengths = scattered(lengths(job), 0)
+  prove every length in all_lengths { can_cut(job, length) }
+  prove every length: FreeLength {
+    if can_cut(job, length) and is_shallow(job, length) { all_lengths.has(length) }
+  }
+
   for done, length in all_lengths {
     invariant leader.is_sound(job, aim, first, should_climb)
     invariant every design: Design {
