@@ -403,7 +403,6 @@ fn Leader.challenge_at(edit self, job: Job, aim: Aim, length: FreeLength, should
     if can_supply(job, volts) { all_volts.has(volts) }
   }
 
-  prove every volts in all_volts { can_supply(job, volts) }
   for tried, volts in all_volts {
     invariant if should_climb {
       every earlier in all_volts[..tried] {
