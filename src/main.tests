@@ -1,6 +1,7 @@
 // These tests run the real main on a simulated machine.
 import server/scenarios { CommandResult, read_file, run_command, write_file }
 import ./helpers { sample_order_text, sample_text }
+import ./variants { with_fields }
 
 const check_report: Str = embed "../test/check.out"
 const design_report: Str = embed "../test/design.out"
@@ -56,6 +57,38 @@ test "check passes a field that the supply's tolerance puts exactly on its limit
     write_file("job", loose.replace("1500", "1090"))
     checked = run_command(good_check.replace("0.3", "0.25").replace("280", "240"))
     expect checked.stdout.contains("1090.0  at most 1090 V/mm         ok")
+  })
+}
+
+const light_touch_job: Str = embed "../test/jobs/light_touch.json"
+const on_limits_report: Str = embed "../test/reports/check_stack_on_limits.out"
+const past_limits_report: Str = embed "../test/reports/check_stack_past_limits.out"
+
+test "a stack passes on its limits, and fails a micrometre past them" with scenarios {
+  (depth, width, height, expected) = each(
+    ("66.9", "6.1", "10.679", CommandResult { stdout: on_limits_report }),
+    ("66.899", "6.099", "10.678", CommandResult { exit_code: 1, stdout: past_limits_report }),
+  )
+
+  job = with_fields(light_touch_job, [
+    ("cell.max_depth_mm", depth),
+    ("cell.width_mm", width),
+    ("cell.max_height_mm", height),
+  ])
+
+  with_tool(() => {
+    write_file("job", job)
+    expect run_command(good_check) == expected
+  })
+}
+
+test "a length or an overhang that's a micrometre past its limit is refused" with scenarios {
+  with_tool(() => {
+    write_file("job", light_touch_job)
+    expect run_command("check job {laminate} --length-mm 1.099 --volts 280")
+      == refused("--length-mm must be at least 1.100 to clear the clamp")
+    expect run_command("design job --overhang-mm 1.401")
+      == refused("--overhang-mm must be at most 1.400 to clear the next pin")
   })
 }
 
