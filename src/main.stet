@@ -7,8 +7,9 @@ import ./choice { Choice }
 import ./job { InvalidInput, Job, parse_job }
 import ./order { Order, parse_order }
 import ./quote { Material, Quote, cheapest_purchase, quote_for }
+import ./ranking { Goal }
 import ./report
-import ./search { Goal, assess_best }
+import ./search { assess_best }
 import ./trial { Trial }
 
 // Sizes the piezoelectric strips that lift a braille cell's eight dots.

@@ -1,242 +1,15 @@
-// Finds the best design that the stock, the cutting step and the supply's settings allow.
+// Finds the best of the allowed designs.
 import random
+import ./allowed {
+  can_supply, is_allowed, is_allowed_length, is_listed, is_shallow, is_stocked, laminates, lengths,
+  voltages,
+}
 import ./assessment { Assessment, assess, assess_cases, some_cases_are_kinder }
-import ./design { Design, FreeLength, row_count }
-import ./job { Ceramic, Job, Length, Mm, Volts }
-import ./limits { Dimension, Measure }
+import ./design { Design, FreeLength }
+import ./job { Job, Volts }
 import ./order { Money, Order }
-import ./quote { quote_for }
-import ./stack { extra_depth }
+import ./ranking { Aim, Goal, Rank, costs, price_of, rank }
 import ./tolerance { Case, all_cases }
-
-// What the best design has the least of.
-pub table Goal | label: Str {
-  ceramic      | "ceramic"
-  depth        | "stack depth"
-  height       | "stack height"
-  volts        | "voltage"
-  cost         | "cost"
-}
-
-// What the search looks for. With an order, a design that can be cut beats any that can't.
-data Aim { goal: Goal, order: read Order? = none }
-
-// What a design's sheets cost, or none if it can't be cut. Without an order every design is free,
-// so the least cost is a tie that goes to the least ceramic.
-fn price_of(job: Job, aim: Aim, design: Design) -> Money? {
-  claim if aim.order is some(order) { result == quote_for(job, order, design)?.total() }
-
-  order = aim.order else return Money(0)
-  quote_for(job, order, design)?.total()
-}
-
-// Whether the strips can be cut to this length, and their pins then clear the clamp.
-spec fn can_cut(job: Job, length: Mm) -> Bool {
-  length >= job.min_length() and length.units % job.cut.length_step_mm.units == 0
-}
-
-spec fn is_shallow(job: Job, length: Mm) -> Bool {
-  length + extra_depth(job) <= job.cell.max_depth_mm
-}
-
-// The lengths that fit the cell's depth. If none does, the shortest is listed, so that there's
-// always a design to report on.
-fn lengths(job: Job) -> List<FreeLength> {
-  claim result.size > 0
-  claim every length in result { can_cut(job, length) }
-  claim every length: FreeLength {
-    if can_cut(job, length) and is_shallow(job, length) { result.has(length) }
-  }
-
-  claim every length in result {
-    is_shallow(job, length) or every other: FreeLength {
-      if can_cut(job, other) { length <= other }
-    }
-  }
-
-  longest = job.cell.max_depth_mm - extra_depth(job)
-  step = job.cut.length_step_mm.units
-  first = job.min_length().units.round_up(step)
-  var found = List<FreeLength>()
-  for units in first..=max(first, longest.units) by step { found.push(Mm.units(units)) }
-  found
-}
-
-spec fn is_stocked(job: Job, design: Design) -> Bool {
-  (any ceramic in job.ceramics { identical(ceramic, design.ceramic) })
-    and design.ceramic.sheet.value.thicknesses_mm.has(design.ceramic_mm)
-    and has_stocked_shim(job, design)
-}
-
-spec fn has_stocked_shim(job: Job, design: Design) -> Bool {
-  (any shim in job.shims { identical(shim, design.shim) })
-    and design.shim.thicknesses_mm.has(design.shim_mm)
-}
-
-spec fn is_listed(designs: [Design], design: Design) -> Bool {
-  any listed in designs { identical(listed, design) }
-}
-
-// A design for each stocked shim, with this ceramic.
-fn with_each_shim(
-  job: Job,
-  ceramic: Ceramic,
-  ceramic_mm: Length,
-  length_mm: FreeLength,
-  volts: Volts,
-) -> List<Design> {
-  claim every design in result {
-    has_stocked_shim(job, design)
-      and identical(design.ceramic, ceramic)
-      and (design.ceramic_mm, design.length_mm, design.volts) == (ceramic_mm, length_mm, volts)
-  }
-
-  claim every design: Design {
-    if has_stocked_shim(job, design)
-        and identical(design.ceramic, ceramic)
-        and (design.ceramic_mm, design.length_mm, design.volts) == (ceramic_mm, length_mm, volts) {
-      is_listed(result, design)
-    }
-  }
-
-  job.shims.flat_map(shim => shim.thicknesses_mm.map(shim_mm => Design {
-    ceramic,
-    ceramic_mm,
-    shim,
-    shim_mm,
-    length_mm,
-    volts,
-  }))
-}
-
-// A design for each laminate that the stock can make, at one length and voltage.
-fn laminates(job: Job, length_mm: FreeLength, volts: Volts) -> List<Design> {
-  claim every design in result {
-    design.length_mm == length_mm and design.volts == volts and is_stocked(job, design)
-  }
-
-  claim every design: Design {
-    if design.length_mm == length_mm and design.volts == volts and is_stocked(job, design) {
-      is_listed(result, design)
-    }
-  }
-
-  job.ceramics.flat_map(
-    ceramic => ceramic.sheet.value.thicknesses_mm.flat_map(
-      ceramic_mm => with_each_shim(job, ceramic, ceramic_mm, length_mm, volts)
-    )
-  )
-}
-
-spec fn can_supply(job: Job, volts: Int) -> Bool {
-  volts % job.supply.step_volts == 0 and volts <= job.supply.max_volts
-}
-
-fn voltages(job: Job) -> List<Volts> {
-  claim every volts: Volts { result.has(volts) == can_supply(job, volts) }
-
-  var found = List<Volts>()
-  for volts in job.supply.step_volts..=job.supply.max_volts by job.supply.step_volts {
-    found.push(volts)
-  }
-
-  found
-}
-
-// Adds up how far each limit is missed, as a share of that limit.
-fn shortfall(assessment: Assessment) -> F64 {
-  claim if assessment.passes() { result == 0.0 }
-
-  job = assessment.job
-  var total = 0.0
-  for measure in Measure.all {
-    if assessment.meets(measure) { continue }
-    limit = measure.limit(job, assessment.design)
-
-    // A lowered dot's limit is 0, so its miss is set against a raised dot's height.
-    scale = if measure is :lowered_height { F64(job.reading.min_height_mm) } else { limit }
-    total += (assessment.worst(measure).value - limit).abs() / scale
-  }
-
-  for dimension in Dimension.all {
-    if assessment.fits(dimension) { continue }
-    total += F64(dimension.size(assessment.stack)) / F64(dimension.limit(job)) - 1.0
-  }
-
-  total
-}
-
-// Ranks are compared field by field, and the lower one is better. A design that passes misses no
-// limit.
-data Rank {
-  misses: Int,
-  shortfall: F64,
-  is_uncut: Bool,
-  goal: Int,
-  ceramic: Int,
-  volts: Int,
-  height: Int,
-  length: Int,  // so that a tie doesn't go by the order in which the lengths are tried
-}
-
-Rank is Ordered
-
-// What a design that passes is judged by: whether it can be cut, the goal, and then its ceramic,
-// its volts and its height.
-spec fn costs(assessment: Assessment, goal: Goal, price: Money?) -> (Bool, Int, Int, Int, Int) {
-  (job, design, stack) = (assessment.job, assessment.design, assessment.stack)
-  four_strips =
-    (job.cut.clamp_mm + design.length_mm + job.cut.overhang_mm) * 4 + job.cell.dot_pitch_mm * 6
-  ceramic = design.ceramic_mm.units * four_strips.units
-  least = match goal {
-    :ceramic => ceramic
-    :depth => stack.depth.units
-    :height => stack.height.units
-    :volts => design.volts
-    :cost => price?.units else 0
-  }
-
-  (price is none, least, ceramic, design.volts, stack.height.units)
-}
-
-spec fn Rank.costs(self) -> (Bool, Int, Int, Int, Int) {
-  (@is_uncut, @goal, @ceramic, @volts, @height)
-}
-
-spec fn Rank.is_valid(self) -> Bool {
-  @misses >= 0 and if @misses == 0 { @shortfall == 0.0 }
-}
-
-fn rank(assessment: Assessment, goal: Goal, price: Money?) -> Rank {
-  claim result.is_valid() and (result.misses == 0) == assessment.passes()
-  claim result.costs() == costs(assessment, goal, price)
-
-  design = assessment.design
-
-  // Every design has the same width, so this is in proportion to the ceramic's volume.
-  var ceramic = 0
-  for row in 0..row_count {
-    ceramic += design.ceramic_mm.units * design.cut_length(assessment.job, row).units
-  }
-
-  Rank {
-    misses: Measure.all.count(measure => not assessment.meets(measure))
-      + Dimension.all.count(dimension => not assessment.fits(dimension)),
-    shortfall: shortfall(assessment),
-    is_uncut: price is none,
-    goal: match goal {
-      :ceramic => ceramic
-      :depth => assessment.stack.depth.units
-      :height => assessment.stack.height.units
-      :volts => design.volts
-      :cost => price?.units else 0  // Designs that can't be cut only tie with each other.
-    },
-    ceramic,
-    volts: design.volts,
-    height: assessment.stack.height.units,
-    length: design.length_mm.units,
-  }
-}
 
 // The few cases that gave this assessment its extremes.
 fn deciding_cases(assessment: Assessment) -> List<Case> {
@@ -380,7 +153,7 @@ fn scattered<T: Equal>(take steps: List<T>, seed: Int) -> List<T> {
 // Challenges with every laminate and voltage, at one length.
 fn Leader.challenge_at(edit self, job: Job, aim: Aim, length: FreeLength, should_climb: Bool) {
   from job
-  proved require @rank.is_valid(), can_cut(job, length)
+  proved require @rank.is_valid(), is_allowed_length(job, length)
 
   claim @rank.is_valid()
   claim if is_allowed(job, old @design) { is_allowed(job, @design) }
@@ -426,11 +199,6 @@ spec fn Leader.is_sound(self, job: Job, aim: Aim, first: Design, should_climb: B
     and if is_allowed(job, first) { is_allowed(job, @design) }
 }
 
-// Whether the stock, the supply and the cutting step allow a design.
-spec fn is_allowed(job: Job, design: Design) -> Bool {
-  is_stocked(job, design) and can_supply(job, design.volts) and can_cut(job, design.length_mm)
-}
-
 fn best_from(job: Job, aim: Aim, first: Design, should_climb: Bool) -> Design {
   from job, first
 
@@ -454,9 +222,9 @@ fn best_from(job: Job, aim: Aim, first: Design, should_climb: Bool) -> Design {
   }
 
   all_lengths = scattered(lengths(job), 0)
-  prove every length in all_lengths { can_cut(job, length) }
+  prove every length in all_lengths { is_allowed_length(job, length) }
   prove every length: FreeLength {
-    if can_cut(job, length) and is_shallow(job, length) { all_lengths.has(length) }
+    if is_allowed_length(job, length) and is_shallow(job, length) { all_lengths.has(length) }
   }
 
   for done, length in all_lengths {

@@ -1,8 +1,9 @@
 // Compares the search with a model that assesses every design in full, and then applies the rules
 // in NOTES.md one after another.
 import ./helpers { Notch, between, first_design, is_close, passing_design, sample_job }
-import ./job { Sheet }
+import ./job { Mm, Sheet }
 import ./order { Entry }
+import ./quote { quote_for }
 
 // Small enough to assess every design. That's quicker without the tolerances that matter least.
 fn small_job() -> Job {
@@ -375,27 +376,4 @@ test "with an order, the search agrees with the model on any small job" (
 
   everything = assess_everything(job)
   for goal in Goal.all { expect_best_buy(job, goal, order, everything) }
-}
-
-test "the lengths run from the first that clears the clamp to the last that fits" {
-  var job = sample_job()
-  job.cell.max_depth_mm = 17.4
-  expect lengths(job) == [1.5, 2, 2.5]
-  job.cell.max_depth_mm = 17.399
-  expect lengths(job) == [1.5, 2]
-  job.cell.max_depth_mm = 1
-  expect lengths(job) == [1.5]
-}
-
-test "every ceramic is paired with every shim" {
-  expect laminates(sample_job(), 40, 200).size == 8 * 7
-}
-
-test "a pin that stands out past its strip's tip counts toward the depth" {
-  var job = sample_job()
-  job.cut.overhang_mm = 0.2
-  job.cell.max_depth_mm = 16.9
-  expect lengths(job) == [1.5, 2, 2.5]
-  job.cell.max_depth_mm = 16.899
-  expect lengths(job) == [1.5, 2]
 }
