@@ -65,6 +65,9 @@ pub data Rank {
 
 Rank is Ordered
 
+// The same rank, but ahead of any that differs only in length.
+pub fn Rank.winning_ties(self) -> Rank { Rank { ..self, length: 0 } }
+
 // What a design that passes is judged by: whether it can be cut, the goal, and then its ceramic,
 // its volts and its height.
 pub spec fn costs(assessment: Assessment, goal: Goal, price: Money?) -> (Bool, Int, Int, Int, Int) {

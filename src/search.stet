@@ -1,113 +1,20 @@
 // Finds the best of the allowed designs.
+//
+// It goes through them twice, since a climb between the tolerance cases is slow. `best_in_cases`
+// never climbs, and its design is nearly always the best. `best_from` starts from that one, climbs
+// for the few that might beat it, and gives the answer.
 import random
 import ./allowed {
   can_supply, is_allowed, is_allowed_length, is_listed, is_shallow, is_stocked, laminates, lengths,
   voltages,
 }
-import ./assessment { Assessment, assess, assess_cases, some_cases_are_kinder }
+import ./assessment { Assessment, assess, assess_cases }
 import ./design { Design, FreeLength }
 import ./job { Job, Volts }
 import ./order { Money, Order }
 import ./ranking { Aim, Goal, Rank, costs, price_of, rank }
-import ./tolerance { Case, all_cases }
-
-// The few cases that gave this assessment its extremes.
-fn deciding_cases(assessment: Assessment) -> List<Case> {
-  var cases = List<Case>()
-  for row in assessment.rows {
-    for case in row.deciding_cases() { cases.push_unique(case) }
-  }
-
-  cases
-}
-
-spec fn has_price(job: Job, aim: Aim, design: Design, price: Money?) -> Bool {
-  if price_of(job, aim, design) returns found { found == price }
-}
-
-// Whether a design either fails, or costs no less than one of this rank, which passes.
-spec fn is_no_better(job: Job, design: Design, aim: Aim, other: Rank) -> Bool {
-  opaque
-  if assess(job, design) returns whole {
-    if whole.passes() {
-      other.misses == 0
-        and if price_of(job, aim, design) returns price {
-          other.costs() <= costs(whole, aim.goal, price)
-        }
-    }
-  }
-}
-
-spec fn has_rank(job: Job, design: Design, aim: Aim, earned: Rank) -> Bool {
-  opaque
-  if assess(job, design) returns whole {
-    (earned.misses == 0) == whole.passes()
-      and if price_of(job, aim, design) returns price {
-        earned.costs() == costs(whole, aim.goal, price)
-      }
-  }
-}
-
-// Whether a design is no better than this rank even in these cases. More cases, and the points
-// between them, can only make its own rank worse.
-fn is_ruled_out(
-  job: Job,
-  design: Design,
-  price: Money?,
-  aim: Aim,
-  cases: [Case],
-  to_beat: Rank,
-) -> Bool {
-  proved require has_price(job, aim, design, price)
-
-  claim if result and to_beat.is_valid() { is_no_better(job, design, aim, to_beat) }
-
-  proof some_cases_are_kinder(job, design, cases)
-  rank(assess_cases(job, design, cases), aim.goal, price) >= to_beat
-}
-
-// The best design so far, and the cases that are likeliest to rule out the next.
-data Leader { design: Design, rank: Rank, suspects: List<Case> }
-
-// Takes the lead with this design, if it's better. The climb between the cases is slow, so it can
-// be left out.
-//
-// Designs tend to have the same worst cases. So each is first tried in those of the last one that
-// was tried in them all, and for most, the first of those is enough.
-fn Leader.challenge(
-  edit self,
-  job: Job,
-  aim: Aim,
-  design: Design,
-  price: Money?,
-  should_climb: Bool,
-) {
-  from design
-
-  proved require @rank.is_valid(), has_price(job, aim, design, price)
-
-  claim @rank.is_valid()
-  claim if should_climb { is_no_better(job, design, aim, @rank) }
-  claim every other: Design {
-    if is_no_better(job, other, aim, old @rank) { is_no_better(job, other, aim, @rank) }
-  }
-
-  claim (identical(@design, old @design) and identical(@rank, old @rank))
-    or (identical(@design, design) and if should_climb { has_rank(job, design, aim, @rank) })
-
-  if is_ruled_out(job, design, price, aim, @suspects[..1], @rank)
-      or is_ruled_out(job, design, price, aim, @suspects, @rank) {
-    return
-  }
-
-  cases = all_cases()
-  proof some_cases_are_kinder(job, design, cases)
-  in_cases = assess_cases(job, design, cases)
-  @suspects = deciding_cases(in_cases)
-  var earned = rank(in_cases, aim.goal, price)
-  if should_climb and earned < @rank { earned = rank(assess(job, design), aim.goal, price) }
-  if earned < @rank { (@design, @rank) = (design, earned) }
-}
+import ./screening { Screen, has_price, is_no_better }
+import ./tolerance { all_cases }
 
 // A laminate at one length. Its price is the same at any voltage, so it's worked out just once.
 data Candidate { design: Design, price: Money? }
@@ -150,92 +57,157 @@ fn scattered<T: Equal>(take steps: List<T>, seed: Int) -> List<T> {
   steps
 }
 
-// Challenges with every laminate and voltage, at one length.
-fn Leader.challenge_at(edit self, job: Job, aim: Aim, length: FreeLength, should_climb: Bool) {
-  from job
-  proved require @rank.is_valid(), is_allowed_length(job, length)
-
-  claim @rank.is_valid()
-  claim if is_allowed(job, old @design) { is_allowed(job, @design) }
-  claim if should_climb and has_rank(job, old @design, aim, old @rank) {
-    has_rank(job, @design, aim, @rank)
+fn scattered_lengths(job: Job) -> List<FreeLength> {
+  claim every length in result { is_allowed_length(job, length) }
+  claim every length: FreeLength {
+    if is_allowed_length(job, length) and is_shallow(job, length) { result.has(length) }
   }
 
+  scattered(lengths(job), 0)
+}
+
+// Each length has its own order.
+fn scattered_voltages(job: Job, length: FreeLength) -> List<Volts> {
+  claim every volts: Volts { result.has(volts) == can_supply(job, volts) }
+
+  scattered(voltages(job), length.units)
+}
+
+// The best design in the tolerance cases alone. It only gives `best_from` a good start, so all
+// that's claimed of it is that it's allowed.
+fn best_in_cases(job: Job, aim: Aim) -> Design {
+  from job
+
+  claim is_allowed(job, result)
+
+  var best = laminates(job, lengths(job)[0], job.supply.step_volts)[0]
+  opening = assess_cases(job, best, all_cases())
+  var to_beat = rank(opening, aim.goal, price_of(job, aim, best)), screen = Screen(opening)
+  for length in scattered_lengths(job) {
+    listed = candidates(job, aim, length)
+    for volts in scattered_voltages(job, length) {
+      for candidate in listed {
+        design = candidate.at(volts)
+        to_beat = screen.better_rank(job, aim, design, candidate.price, to_beat) else continue
+        best = design
+      }
+    }
+  }
+
+  best
+}
+
+spec fn has_rank(job: Job, design: Design, aim: Aim, earned: Rank) -> Bool {
+  opaque
+  if assess(job, design) returns whole {
+    (earned.misses == 0) == whole.passes()
+      and if price_of(job, aim, design) returns price {
+        earned.costs() == costs(whole, aim.goal, price)
+      }
+  }
+}
+
+// The best design so far, with its rank when it's assessed in full.
+data Leader { design: Design, rank: Rank, screen: Screen }
+
+// The first leader is the best in the cases alone. A design can tie with it in full and yet be
+// worse in the cases, so it keeps the lead on a tie, and length only decides among the others.
+// Nothing that's proved depends on this, but which of two such designs is reported does.
+fn Leader.new(job: Job, aim: Aim, first: Design) -> Leader {
+  from first
+
+  claim identical(result.design, first) and result.is_sound(job, aim)
+
+  opening = assess(job, first)
+  earned = rank(opening, aim.goal, price_of(job, aim, first))
+  Leader { design: first, rank: earned.winning_ties(), screen: Screen(opening) }
+}
+
+spec fn Leader.is_sound(self, job: Job, aim: Aim) -> Bool {
+  @rank.is_valid() and has_rank(job, @design, aim, @rank)
+}
+
+// Gives this design the lead, if it's better.
+fn Leader.challenge(edit self, job: Job, aim: Aim, design: Design, price: Money?) {
+  from design
+
+  proved require @is_sound(job, aim), has_price(job, aim, design, price)
+
+  claim @is_sound(job, aim) and is_no_better(job, design, aim, @rank)
+  claim every other: Design {
+    if is_no_better(job, other, aim, old @rank) { is_no_better(job, other, aim, @rank) }
+  }
+
+  claim (identical(@design, old @design) and identical(@rank, old @rank))
+    or identical(@design, design)
+
+  if @screen.better_rank(job, aim, design, price, @rank) is none { return }
+  earned = rank(assess(job, design), aim.goal, price)
+  if earned < @rank { (@design, @rank) = (design, earned) }
+}
+
+// Challenges with every laminate and voltage, at one length.
+fn Leader.challenge_at(edit self, job: Job, aim: Aim, length: FreeLength) {
+  from job
+  proved require @is_sound(job, aim), is_allowed_length(job, length)
+
+  claim @is_sound(job, aim)
+  claim if is_allowed(job, old @design) { is_allowed(job, @design) }
   claim every other: Design {
     if is_no_better(job, other, aim, old @rank) { is_no_better(job, other, aim, @rank) }
   }
 
   claim every design: Design {
-    if should_climb and design.length_mm == length and is_allowed(job, design) {
+    if design.length_mm == length and is_allowed(job, design) {
       is_no_better(job, design, aim, @rank)
     }
   }
 
-  (listed, all_volts) = (candidates(job, aim, length), scattered(voltages(job), length.units))
-  prove every volts: Volts {
-    if can_supply(job, volts) { all_volts.has(volts) }
-  }
-
+  (listed, all_volts) = (candidates(job, aim, length), scattered_voltages(job, length))
   for tried, volts in all_volts {
-    invariant if should_climb {
-      every earlier in all_volts[..tried] {
-        every candidate in listed { is_no_better(job, candidate.at(earlier), aim, @rank) }
-      }
+    invariant every earlier in all_volts[..tried] {
+      every candidate in listed { is_no_better(job, candidate.at(earlier), aim, @rank) }
     }
 
     for done, candidate in listed {
-      invariant if should_climb {
-        every earlier in listed[..done] { is_no_better(job, earlier.at(volts), aim, @rank) }
-      }
+      invariant every earlier in listed[..done] { is_no_better(job, earlier.at(volts), aim, @rank) }
 
-      @challenge(job, aim, candidate.at(volts), candidate.price, should_climb)
+      @challenge(job, aim, candidate.at(volts), candidate.price)
+    }
+  }
+
+  prove every volts: Volts {
+    if can_supply(job, volts) {
+      every candidate in listed { is_no_better(job, candidate.at(volts), aim, @rank) }
     }
   }
 }
 
-spec fn Leader.is_sound(self, job: Job, aim: Aim, first: Design, should_climb: Bool) -> Bool {
-  @rank.is_valid()
-    and (if should_climb { has_rank(job, @design, aim, @rank) })
-    and if is_allowed(job, first) { is_allowed(job, @design) }
-}
-
-fn best_from(job: Job, aim: Aim, first: Design, should_climb: Bool) -> Design {
+// The best design when each is assessed in full. It's quickest if few are better than the first.
+fn best_from(job: Job, aim: Aim, first: Design) -> Design {
   from job, first
 
   claim if is_allowed(job, first) { is_allowed(job, result) }
-  claim if should_climb {
-    any earned: Rank {
-      has_rank(job, result, aim, earned) and every design: Design {
-        if is_allowed(job, design) and is_shallow(job, design.length_mm) {
-          is_no_better(job, design, aim, earned)
-        }
+  claim any earned: Rank {
+    has_rank(job, result, aim, earned) and every design: Design {
+      if is_allowed(job, design) and is_shallow(job, design.length_mm) {
+        is_no_better(job, design, aim, earned)
       }
     }
   }
 
-  opening = if should_climb { assess(job, first) } else { assess_cases(job, first, all_cases()) }
-  var leader = Leader {
-    design: first,
-    // The first design keeps the lead on a tie, even with a shorter one.
-    rank: Rank { ..rank(opening, aim.goal, price_of(job, aim, first)), length: 0 },
-    suspects: deciding_cases(opening),
-  }
-
-  all_lengths = scattered(lengths(job), 0)
-  prove every length in all_lengths { is_allowed_length(job, length) }
-  prove every length: FreeLength {
-    if is_allowed_length(job, length) and is_shallow(job, length) { all_lengths.has(length) }
-  }
-
+  var leader = Leader(job, aim, first)
+  all_lengths = scattered_lengths(job)
   for done, length in all_lengths {
-    invariant leader.is_sound(job, aim, first, should_climb)
+    invariant leader.is_sound(job, aim)
+    invariant if is_allowed(job, first) { is_allowed(job, leader.design) }
     invariant every design: Design {
-      if should_climb and is_allowed(job, design) and all_lengths[..done].has(design.length_mm) {
+      if is_allowed(job, design) and all_lengths[..done].has(design.length_mm) {
         is_no_better(job, design, aim, leader.rank)
       }
     }
 
-    leader.challenge_at(job, aim, length, should_climb)
+    leader.challenge_at(job, aim, length)
   }
 
   leader.design
@@ -269,9 +241,7 @@ fn best_design(job: Job, aim: Aim) -> Design {
     }
   }
 
-  // The best in the cases alone is nearly always the best, which leaves few to climb for.
-  any_design = laminates(job, lengths(job)[0], job.supply.step_volts)[0]
-  best_from(job, aim, best_from(job, aim, any_design, should_climb: false), should_climb: true)
+  best_from(job, aim, best_in_cases(job, aim))
 }
 
 // Assesses the best design or, if none passes, the same nearest miss as without the order.

@@ -1,6 +1,6 @@
 // Compares the search with a model that assesses every design in full, and then applies the rules
 // in NOTES.md one after another.
-import ./helpers { Notch, between, first_design, is_close, passing_design, sample_job }
+import ./helpers { Notch, between, is_close, passing_design, sample_job }
 import ./job { Mm, Sheet }
 import ./order { Entry }
 import ./quote { quote_for }
@@ -212,7 +212,7 @@ test "ties go to less ceramic, then fewer volts, then a lower stack" {
   expect describe(checked_best(job, :depth, assess_everything(job)).design) == expected
 }
 
-test "a tie between two lengths goes to the shorter, whichever is tried first" {
+test "a tie between two lengths goes to the one that led first, or else to the shorter" {
   var job = easy_job()
   job.shims[0].thickness_tolerance_mm = 0
 
@@ -220,15 +220,16 @@ test "a tie between two lengths goes to the shorter, whichever is tried first" {
   worse = passing_design(job)
   short = Design { ..worse, ceramic_mm: 0.255, shim_mm: 0.052, length_mm: 39.25 }
   long = Design { ..worse, ceramic_mm: 0.25, shim_mm: 0.116, length_mm: 40.25 }
-  ranks = [worse, short, long].map(design => rank(assess(job, design), :ceramic, Money(0)))
-  expect ranks[1].misses == 0 and ranks[1] == Rank { ..ranks[2], length: ranks[1].length }
+  ranks = [short, long].map(design => rank(assess(job, design), :ceramic, Money(0)))
+  expect ranks[0].misses == 0 and ranks[0] == Rank { ..ranks[1], length: ranks[0].length }
 
-  var leader = Leader { design: worse, rank: ranks[0], suspects: [0] }
-  for design in each([short, long], [long, short]) {
-    leader.challenge(job, Aim { goal: :ceramic }, design, Money(0), should_climb: true)
-  }
+  (first, challengers, winner) =
+    each((worse, [short, long], short), (worse, [long, short], short), (long, [short, worse], long))
 
-  expect leader.design.length_mm == short.length_mm
+  aim = Aim { goal: :ceramic }
+  var leader = Leader(job, aim, first)
+  for design in challengers { leader.challenge(job, aim, design, Money(0)) }
+  expect leader.design.length_mm == winner.length_mm
 }
 
 // Its brittle shim passes in every tolerance case, and fails between them.
@@ -251,9 +252,7 @@ fn brittle_job() -> Job {
 
 test "the search passes over a design that only fails between its tolerance cases" {
   job = brittle_job()
-  in_cases =
-    best_from(job, Aim { goal: :height }, first_design(job, 61.789, 156), should_climb: false)
-  expect in_cases.shim.name == "brittle"
+  expect best_in_cases(job, Aim { goal: :height }).shim.name == "brittle"
   found = checked_best(job, :height, assess_everything(job))
   expect found.passes() and found.design.shim.name == "tough"
 }
