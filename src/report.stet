@@ -1,12 +1,13 @@
 // Words an assessment and its order for the workshop.
 import unicode
-import ./assessment { Assessment, Extreme }
+import ./assessment { Assessment }
 import ./cutting { Run }
 import ./design { Design, Row, row_count }
 import ./job { Job }
 import ./limits { Dimension, Measure }
 import ./quote { Material, Purchase, Quote, strips_needed }
 import ./stack { Dot }
+import ./survey { Extreme }
 import ./tolerance { Factor, Specimen, Tolerances, case_count }
 
 fn places(measure: Measure) -> Int {

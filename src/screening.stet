@@ -1,10 +1,12 @@
 // Rules designs out of a search by their tolerance cases alone, which is far quicker than a climb.
-import ./assessment { Assessment, assess, assess_cases, some_cases_are_kinder }
-import ./design { Design }
+import ./assessment { Assessment, allows, assess, assess_cases }
+import ./design { Design, Row }
 import ./job { Job }
 import ./order { Money }
 import ./ranking { Aim, Rank, costs, price_of, rank }
-import ./tolerance { Case, all_cases }
+import ./stack { Distance }
+import ./survey { travel_in }
+import ./tolerance { Case, all_cases, case_count }
 
 pub spec fn has_price(job: Job, aim: Aim, design: Design, price: Money?) -> Bool {
   if price_of(job, aim, design) returns found { found == price }
@@ -20,6 +22,50 @@ pub spec fn is_no_better(job: Job, design: Design, aim: Aim, other: Rank) -> Boo
           other.costs() <= costs(whole, aim.goal, price)
         }
     }
+  }
+}
+
+proof fn rounding_keeps_order(less: Distance, more: Distance) {
+  require F64(less - 0.001) < F64(more)
+
+  claim less <= more
+}
+
+proof fn row_needs_no_more_room(
+  job: Job,
+  design: Design,
+  whole: Assessment,
+  part: Assessment,
+  row: Row,
+) {
+  require part.rows[row].travels_in_cases(job, design, row)
+  require every case in 0..case_count {
+    allows(whole.travels[row], travel_in(job, design, row, case))
+  }
+
+  claim part.travels[row].rise <= whole.travels[row].rise
+    and part.travels[row].drop <= whole.travels[row].drop
+
+  (less, more) = (part.travels[row], whole.travels[row])
+  rounding_keeps_order(less.rise, more.rise)
+  rounding_keeps_order(less.drop, more.drop)
+}
+
+// A design that passes in full passes in any of its cases, in a stack that's no higher.
+proof fn some_cases_are_kinder(job: Job, design: Design, cases: [Case]) {
+  claim if assess(job, design) returns whole {
+    if assess_cases(job, design, cases) returns part {
+      part.stack.depth == whole.stack.depth
+        and part.stack.height <= whole.stack.height
+        and if whole.passes() { part.passes() }
+    }
+  }
+
+  if assess(job, design) returns whole and assess_cases(job, design, cases) returns part {
+    row_needs_no_more_room(job, design, whole, part, 0)
+    row_needs_no_more_room(job, design, whole, part, 1)
+    row_needs_no_more_room(job, design, whole, part, 2)
+    row_needs_no_more_room(job, design, whole, part, 3)
   }
 }
 

@@ -1,0 +1,80 @@
+// Surveys a row between its tolerance cases too, by choosing what to climb for and where to start.
+import ./bender { gauges }
+import ./climb { highest_peak, only_peak }
+import ./design { Design, Row }
+import ./job { Job }
+import ./limits { Measure }
+import ./survey {
+  RowSurvey, is_sound_at, is_sound_in, solve_at, survey_further, survey_row, travel_in,
+}
+import ./tolerance { Point, Tolerances, all_cases, case_count, nominal }
+
+// The worst points that can be found between a survey's cases.
+fn peaks(job: Job, design: Design, row: Row, survey: RowSurvey) -> List<Point> {
+  tolerances = Tolerances(job, design, row)
+  free = tolerances.free_factors()
+
+  // A strip can be strained most where it's weakest, so each worst case is a hint for the others.
+  var hints = survey.deciding_cases().map(case => Point { case })
+
+  // The gauge that reads highest hides the others' slopes from a climb, so each is climbed alone.
+  strained = gauges().map(gauge => {
+    only_peak(free, point => gauge.reading(job, tolerances.specimen_at(point)))
+  })
+
+  for strain in [Measure.ceramic_strain, :shim_strain] {
+    worst = strained.max_by(point => strain.value(solve_at(job, tolerances, point)))
+    hints.push(worst else panic("there's always a gauge"))
+  }
+
+  // The voltage and the field only grow toward one end of a tolerance, so they're worst in a case.
+  // Any figure that depends on how the strip bends can peak between them.
+  peaked = Measure.all.filter(measure => measure is not :field | :volts)
+  var points = peaked.map(measure => {
+    highest_peak(survey.worst(measure).point, hints, free, point => {
+      measure.badness(solve_at(job, tolerances, point))
+    })
+  })
+
+  points.push(
+    highest_peak(survey.rise.point, hints, free, point => solve_at(job, tolerances, point).rise)
+  )
+  points.push(
+    highest_peak(survey.drop.point, hints, free, point => solve_at(job, tolerances, point).drop)
+  )
+  points
+}
+
+// What a row has to do for its design to pass.
+pub spec fn is_sound_row(job: Job, design: Design, row: Row) -> Bool {
+  is_sound_at(job, design, row, nominal)
+    and every case in 0..case_count { is_sound_in(job, design, row, case) }
+}
+
+// Whether every strip that a climb ends on is sound, whichever figure it was climbed for.
+pub spec fn has_sound_peaks(job: Job, design: Design, row: Row) -> Bool {
+  opaque
+  if all_cases() returns cases and survey_row(job, design, row, cases) returns corners {
+    if peaks(job, design, row, corners) returns points {
+      every point in points { is_sound_at(job, design, row, point) }
+    }
+  }
+}
+
+// Tries every case, the nominal strip, and the peaks between them.
+pub fn survey_throughout(job: Job, design: Design, row: Row) -> RowSurvey {
+  claim if result.meets_all(job, design) { is_sound_row(job, design, row) }
+  claim if result.meets_all(job, design) { has_sound_peaks(job, design, row) }
+  claim if is_sound_row(job, design, row)
+      and every point: Point { is_sound_at(job, design, row, point) } {
+    result.meets_all(job, design)
+  }
+
+  claim every case in 0..case_count { result.covers(travel_in(job, design, row, case)) }
+
+  corners = survey_row(job, design, row, all_cases())
+  points = peaks(job, design, row, corners) + [nominal]
+  prove corners.meets_all(job, design)
+    == every case in 0..case_count { is_sound_in(job, design, row, case) }
+  survey_further(job, design, row, corners, points)
+}

@@ -1,0 +1,172 @@
+// Finds the worst that a row's strips do, among the strips that it's given.
+import ./bender { Behavior, solve }
+import ./design { Design, Row }
+import ./job { Job }
+import ./limits { Measure }
+import ./tolerance { Case, Point, Tolerances }
+
+// The worst value of a measure, and where it occurs.
+pub data Extreme { value: F64, row: Row, point: Point }
+
+// The worst that a row's strips do. There's an extreme for each Measure.
+pub data RowSurvey { extremes: [Extreme; 7], rise: Extreme, drop: Extreme }
+
+pub fn RowSurvey.worst(self, measure: Measure) -> Extreme { @extremes[Int(measure)] }
+
+// The few cases that gave this survey its extremes, or that are nearest to them.
+pub fn RowSurvey.deciding_cases(self) -> List<Case> {
+  var cases = List<Case>()
+  for extreme in @extremes[..] + [@rise, @drop] { cases.push_unique(extreme.point.case) }
+  cases
+}
+
+// These keep a NaN, so that it can't hide behind a good case.
+fn lesser(a: Extreme, b: Extreme) -> Extreme {
+  if a.value.is_nan() or a.value <= b.value { a } else { b }
+}
+
+fn greater(a: Extreme, b: Extreme) -> Extreme {
+  if a.value.is_nan() or a.value >= b.value { a } else { b }
+}
+
+pub fn worse(measure: Measure, a: Extreme, b: Extreme) -> Extreme {
+  if measure.is_minimum { lesser(a, b) } else { greater(a, b) }
+}
+
+// A survey of just one strip.
+fn RowSurvey.new(behavior: Behavior, row: Row, point: Point) -> RowSurvey {
+  var extremes = [Extreme { value: 0.0, row, point }; 7]
+  for index, measure in Measure.all { extremes[index].value = measure.value(behavior) }
+
+  RowSurvey {
+    extremes,
+    rise: Extreme { value: behavior.rise, row, point },
+    drop: Extreme { value: behavior.drop, row, point },
+  }
+}
+
+fn RowSurvey.merge(edit self, other: RowSurvey) {
+  for index, measure in Measure.all {
+    @extremes[index] = worse(measure, @extremes[index], other.extremes[index])
+  }
+
+  @rise = greater(@rise, other.rise)
+  @drop = greater(@drop, other.drop)
+}
+
+// The requirements on one strip, written out apart from the tables in limits.stet.
+spec fn is_sound(job: Job, design: Design, strip: Behavior) -> Bool {
+  strip.dot_height >= F64(job.reading.min_height_mm)
+    and strip.holding_force >= job.reading.min_holding_force_mn
+    and strip.lowered_height <= 0.0
+    and strip.ceramic_strain <= design.ceramic.sheet.value.max_microstrain
+    and strip.shim_strain <= design.shim.max_microstrain
+    and strip.field <= design.ceramic.max_field_v_per_mm
+    and strip.volts <= F64(job.supply.max_volts)
+}
+
+pub spec fn RowSurvey.meets_all(self, job: Job, design: Design) -> Bool {
+  every measure: Measure {
+    measure.meets(@worst(measure).value, measure.limit(job, design))
+  }
+}
+
+pub spec fn is_sound_in(job: Job, design: Design, row: Row, case: Case) -> Bool {
+  opaque
+  is_sound(job, design, solve(job, Tolerances(job, design, row).specimen(case)))
+}
+
+pub spec fn is_sound_at(job: Job, design: Design, row: Row, point: Point) -> Bool {
+  opaque
+  is_sound(job, design, solve(job, Tolerances(job, design, row).specimen_at(point)))
+}
+
+pub spec fn travel_in(job: Job, design: Design, row: Row, case: Case) -> (F64, F64) {
+  opaque
+  strip = solve(job, Tolerances(job, design, row).specimen(case))
+  (strip.rise, strip.drop)
+}
+
+pub spec fn RowSurvey.covers(self, travel: (F64, F64)) -> Bool {
+  (@rise.value.is_nan() or travel.0 <= @rise.value)
+    and (@drop.value.is_nan() or travel.1 <= @drop.value)
+}
+
+pub spec fn RowSurvey.travels_as_far(self, other: RowSurvey) -> Bool {
+  @covers((other.rise.value, other.drop.value))
+}
+
+// Whether a survey's rise and drop are each those of some case.
+pub spec fn RowSurvey.travels_in_cases(self, job: Job, design: Design, row: Row) -> Bool {
+  identical(@rise.value, travel_in(job, design, row, @rise.point.case).0)
+    and identical(@drop.value, travel_in(job, design, row, @drop.point.case).1)
+}
+
+fn survey_case(
+  job: Job,
+  design: Design,
+  tolerances: Tolerances,
+  row: Row,
+  case: Case,
+) -> RowSurvey {
+  proved require identical(tolerances, Tolerances(job, design, row))
+
+  claim result.meets_all(job, design) == is_sound_in(job, design, row, case)
+  claim result.covers(travel_in(job, design, row, case))
+  claim result.travels_in_cases(job, design, row)
+
+  RowSurvey(solve(job, tolerances.specimen(case)), row, Point { case })
+}
+
+pub fn survey_row(job: Job, design: Design, row: Row, cases: [Case]) -> RowSurvey {
+  require cases.size > 0
+
+  claim result.meets_all(job, design) == every case in cases { is_sound_in(job, design, row, case) }
+  claim every case in cases { result.covers(travel_in(job, design, row, case)) }
+  claim result.travels_in_cases(job, design, row)
+
+  tolerances = Tolerances(job, design, row)
+  var survey = survey_case(job, design, tolerances, row, cases[0])
+  for at in 1..cases.size {
+    invariant survey.meets_all(job, design)
+      == every case in cases[..at] { is_sound_in(job, design, row, case) }
+
+    survey.merge(survey_case(job, design, tolerances, row, cases[at]))
+  }
+
+  survey
+}
+
+pub fn solve_at(job: Job, tolerances: Tolerances, point: Point) -> Behavior {
+  solve(job, tolerances.specimen_at(point))
+}
+
+fn survey_point(job: Job, design: Design, row: Row, point: Point) -> RowSurvey {
+  claim result.meets_all(job, design) == is_sound_at(job, design, row, point)
+
+  RowSurvey(solve_at(job, Tolerances(job, design, row), point), row, point)
+}
+
+pub fn survey_further(
+  job: Job,
+  design: Design,
+  row: Row,
+  so_far: RowSurvey,
+  points: [Point],
+) -> RowSurvey {
+  claim result.meets_all(job, design)
+    == (so_far.meets_all(job, design)
+      and every point in points { is_sound_at(job, design, row, point) })
+  claim result.travels_as_far(so_far)
+
+  var survey = so_far
+  for at, point in points {
+    invariant survey.meets_all(job, design)
+      == (so_far.meets_all(job, design)
+        and every done in points[..at] { is_sound_at(job, design, row, done) })
+
+    survey.merge(survey_point(job, design, row, point))
+  }
+
+  survey
+}
