@@ -18,11 +18,12 @@ fn round_up(mm: F64) -> Distance {
 }
 
 fn room_to_travel(survey: RowSurvey) -> Travel {
-  claim F64(result.rise) >= survey.rise.value and F64(result.drop) >= survey.drop.value
-  claim F64(result.rise - 0.001) < survey.rise.value
-    and F64(result.drop - 0.001) < survey.drop.value
+  claim F64(result.rise) >= survey.worst(:rise).value
+    and F64(result.drop) >= survey.worst(:drop).value
+  claim F64(result.rise - 0.001) < survey.worst(:rise).value
+    and F64(result.drop - 0.001) < survey.worst(:drop).value
 
-  Travel { rise: round_up(survey.rise.value), drop: round_up(survey.drop.value) }
+  Travel { rise: round_up(survey.worst(:rise).value), drop: round_up(survey.worst(:drop).value) }
 }
 
 // Whether a travel in whole micrometres is at least the solved one.
@@ -39,9 +40,9 @@ pub type Assessment {
 }
   // Rounding a travel to micrometres never shortens it, and adds less than one.
   claim every row in 0..row_count {
-    allows(@travels[row], (@rows[row].rise.value, @rows[row].drop.value))
-      and F64(@travels[row].rise - 0.001) < @rows[row].rise.value
-      and F64(@travels[row].drop - 0.001) < @rows[row].drop.value
+    allows(@travels[row], (@rows[row].worst(:rise).value, @rows[row].worst(:drop).value))
+      and F64(@travels[row].rise - 0.001) < @rows[row].worst(:rise).value
+      and F64(@travels[row].drop - 0.001) < @rows[row].worst(:drop).value
   }
   claim @stack.has_size_for(@job, @design, @travels)
 
@@ -126,8 +127,11 @@ pub fn assess(job: Job, design: Design) -> Assessment {
 }
 
 pub fn Assessment.worst(self, measure: Measure) -> Extreme {
-  var extreme = @rows[0].worst(measure)
-  for row in @rows[1..] { extreme = worse(measure, extreme, row.worst(measure)) }
+  var extreme = @rows[0].worst(measure.figure)
+  for row in @rows[1..] {
+    extreme = worse(measure.figure, extreme, row.worst(measure.figure))
+  }
+
   extreme
 }
 
@@ -139,14 +143,14 @@ pub fn Assessment.meets(self, measure: Measure) -> Bool {
 pub fn Assessment.failing_dots(self, measure: Measure) -> List<Dot> {
   claim every dot: Dot {
     result.has(dot)
-      != measure.meets(@rows[dot.row].worst(measure).value, measure.limit(@job, @design))
+      != measure.meets(@rows[dot.row].worst(measure.figure).value, measure.limit(@job, @design))
   }
 
   // A limit that's missed always has a dot to show for it, and one that's met never does.
   claim result.is_empty() == @meets(measure)
 
   limit = measure.limit(@job, @design)
-  Dot.all.filter(dot => not measure.meets(@rows[dot.row].worst(measure).value, limit))
+  Dot.all.filter(dot => not measure.meets(@rows[dot.row].worst(measure.figure).value, limit))
 }
 
 pub fn Assessment.fits(self, dimension: Dimension) -> Bool {

@@ -108,7 +108,7 @@ test "each extreme names the row and the case that give it" {
   for measure in Measure.all {
     worst = assessment.worst(measure)
     strip = Tolerances(job, design, worst.row).specimen_at(worst.point)
-    expect measure.value(solve(job, strip)) == worst.value
+    expect measure.figure.value(solve(job, strip)) == worst.value
   }
 }
 

@@ -1,36 +1,22 @@
 // What a design is judged on, and the limit that the job sets on each thing.
-import ./bender { Behavior }
 import ./design { Design }
+import ./figure { Figure }
 import ./job { Job, Mm }
 import ./stack { Stack }
 
-// Something that a strip has to get right in every tolerance case.
-pub table Measure | label: Str       | unit: Str     | is_minimum: Bool {
-  dot_height      | "dot height"     | "mm"          | true
-  holding_force   | "holding force"  | "mN"          | true
-  lowered_height  | "lowered dot"    | "mm"          | false
-  ceramic_strain  | "ceramic strain" | "microstrain" | false
-  shim_strain     | "shim strain"    | "microstrain" | false
-  field           | "field"          | "V/mm"        | false
-  volts           | "voltage"        | "V"           | false
+// A figure that has a limit, which every strip has to meet. Rise and drop have none of their own,
+// and count toward the stack's height.
+pub table Measure | figure: Figure  | label: Str       | unit: Str {
+  dot_height      | :dot_height     | "dot height"     | "mm"
+  holding_force   | :holding_force  | "holding force"  | "mN"
+  lowered_height  | :lowered_height | "lowered dot"    | "mm"
+  ceramic_strain  | :ceramic_strain | "ceramic strain" | "microstrain"
+  shim_strain     | :shim_strain    | "shim strain"    | "microstrain"
+  field           | :field          | "field"          | "V/mm"
+  volts           | :volts          | "voltage"        | "V"
 }
 
-pub fn Measure.value(self, behavior: Behavior) -> F64 {
-  match self {
-    :dot_height => behavior.dot_height
-    :holding_force => behavior.holding_force
-    :lowered_height => behavior.lowered_height
-    :ceramic_strain => behavior.ceramic_strain
-    :shim_strain => behavior.shim_strain
-    :field => behavior.field
-    :volts => behavior.volts
-  }
-}
-
-// The value, signed so that more is worse.
-pub fn Measure.badness(self, behavior: Behavior) -> F64 {
-  if @is_minimum { -@value(behavior) } else { @value(behavior) }
-}
+pub fn Measure.is_minimum(self) -> Bool { @figure.less_is_worse }
 
 pub fn Measure.limit(self, job: Job, design: Design) -> F64 {
   match self {
@@ -44,10 +30,7 @@ pub fn Measure.limit(self, job: Job, design: Design) -> F64 {
   }
 }
 
-// Whether a value is at least as good as a limit. A NaN never is.
-pub fn Measure.meets(self, value: F64, limit: F64) -> Bool {
-  if @is_minimum { value >= limit } else { value <= limit }
-}
+pub fn Measure.meets(self, value: F64, limit: F64) -> Bool { @figure.is_as_good(value, limit) }
 
 pub type Dimension = depth | width | height
 

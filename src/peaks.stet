@@ -2,8 +2,8 @@
 import ./bender { gauges }
 import ./climb { highest_peak, only_peak }
 import ./design { Design, Row }
+import ./figure { Figure }
 import ./job { Job }
-import ./limits { Measure }
 import ./survey {
   RowSurvey, is_sound_at, is_sound_in, solve_at, survey_further, survey_row, travel_in,
 }
@@ -22,27 +22,16 @@ fn peaks(job: Job, design: Design, row: Row, survey: RowSurvey) -> List<Point> {
     only_peak(free, point => gauge.reading(job, tolerances.specimen_at(point)))
   })
 
-  for strain in [Measure.ceramic_strain, :shim_strain] {
+  for strain in [Figure.ceramic_strain, :shim_strain] {
     worst = strained.max_by(point => strain.value(solve_at(job, tolerances, point)))
     hints.push(worst else panic("there's always a gauge"))
   }
 
-  // The voltage and the field only grow toward one end of a tolerance, so they're worst in a case.
-  // Any figure that depends on how the strip bends can peak between them.
-  peaked = Measure.all.filter(measure => measure is not :field | :volts)
-  var points = peaked.map(measure => {
-    highest_peak(survey.worst(measure).point, hints, free, point => {
-      measure.badness(solve_at(job, tolerances, point))
+  Figure.all.filter(figure => figure.can_peak).map(figure => {
+    highest_peak(survey.worst(figure).point, hints, free, point => {
+      figure.badness(solve_at(job, tolerances, point))
     })
   })
-
-  points.push(
-    highest_peak(survey.rise.point, hints, free, point => solve_at(job, tolerances, point).rise)
-  )
-  points.push(
-    highest_peak(survey.drop.point, hints, free, point => solve_at(job, tolerances, point).drop)
-  )
-  points
 }
 
 // What a row has to do for its design to pass.

@@ -2,6 +2,7 @@ import ./bender { solve }
 import ./design { row_count }
 import ./helpers { Notch, Slack, Workshop, between, is_close, sample_job }
 import ./job { Glue, Mm, Sheet }
+import ./limits { Measure }
 import ./tolerance { Factor, Specimen, factor_count }
 
 // A climb ends within a step of its peak, so it may fall short by this much.
@@ -12,7 +13,7 @@ fn step_error(worst: F64) -> F64 { 0.0001 * max(worst.abs(), 1.0) }
 fn expect_covered(survey: RowSurvey, job: Job, strip: Specimen, is_wide: Bool) {
   solved = solve(job, strip)
   for measure in Measure.all {
-    worst = survey.worst(measure).value
+    worst = survey.worst(measure.figure).value
     bound = match measure {
       :dot_height => worst - step_error(worst)
       :holding_force if is_wide => worst - step_error(worst)
@@ -20,19 +21,19 @@ fn expect_covered(survey: RowSurvey, job: Job, strip: Specimen, is_wide: Bool) {
       :holding_force | :lowered_height | :field | :volts => worst
     }
 
-    value = measure.value(solved)
+    value = measure.figure.value(solved)
     if is_close(value, bound) { continue }
-    if measure.is_minimum { expect value >= bound } else { expect value <= bound }
+    if measure.is_minimum() { expect value >= bound } else { expect value <= bound }
   }
 
-  expect solved.rise <= survey.rise.value + step_error(survey.rise.value)
-  expect solved.drop <= survey.drop.value + step_error(survey.drop.value)
+  expect solved.rise <= survey.worst(:rise).value + step_error(survey.worst(:rise).value)
+  expect solved.drop <= survey.worst(:drop).value + step_error(survey.worst(:drop).value)
 }
 
 // Takes each extreme's strip, and sweeps each factor across its range.
 fn nearby_strips(survey: RowSurvey, tolerances: Tolerances) -> List<Specimen> {
   var strips = List<Specimen>()
-  for extreme in survey.extremes[..] + [survey.rise, survey.drop] {
+  for extreme in survey.extremes {
     for factor, band in tolerances.bands {
       for notch in 0..=20 {
         var strip = tolerances.specimen_at(extreme.point)
@@ -52,9 +53,7 @@ fn expect_no_worse_nearby(survey: RowSurvey, job: Job, tolerances: Tolerances, i
 // Takes each extreme's strip, and tries its main layers on a grid, to see past the nearest peak.
 fn layer_grids(survey: RowSurvey, tolerances: Tolerances) -> List<Specimen> {
   var strips = List<Specimen>()
-  for extreme in survey.extremes[..] + [survey.rise, survey.drop] {
-    strips.push_unique(tolerances.specimen_at(extreme.point))
-  }
+  for extreme in survey.extremes { strips.push_unique(tolerances.specimen_at(extreme.point)) }
 
   for factor in [
     Factor.upper_ceramic,
@@ -181,7 +180,7 @@ test "no strip of a soft film on thick glue is worse than the survey says" (film
   for strip in nearby_strips(survey, tolerances) + layer_grids(survey, tolerances) {
     solved = solve(job, strip)
     for measure in Measure.all {
-      (worst, value) = (survey.worst(measure).value, measure.value(solved))
+      (worst, value) = (survey.worst(measure.figure).value, measure.figure.value(solved))
       expect measure.meets(value, worst) or (value - worst).abs() <= step_error(worst)
     }
   }
@@ -358,5 +357,5 @@ test "the highest peak is found, though it's far from the worst case" {
 
 test "the highest rise is found, though two moduli have to change to reach it" {
   job = twin_rise.job()
-  expect survey_throughout(job, twin_rise.design(job), 0).rise.value.to_fixed(4) == "0.3109"
+  expect survey_throughout(job, twin_rise.design(job), 0).worst(:rise).value.to_fixed(4) == "0.3109"
 }

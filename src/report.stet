@@ -20,7 +20,7 @@ fn figure(measure: Measure, value: F64) -> Text {
   var shown = value.round_to(digits)
   if not measure.meets(value, shown) {
     step = 0.1.powi(digits)
-    shown += if measure.is_minimum { -step } else { step }
+    shown += if measure.is_minimum() { -step } else { step }
   }
 
   shown.to_fixed(digits)
@@ -42,7 +42,7 @@ fn name_dots(dots: [Dot]) -> Text {
 fn place(assessment: Assessment, measure: Measure) -> Text {
   if not assessment.meets(measure) { return name_dots(assessment.failing_dots(measure)) }
   worst = assessment.worst(measure)
-  is_everywhere = assessment.rows.all(row => row.worst(measure).value == worst.value)
+  is_everywhere = assessment.rows.all(row => row.worst(measure.figure).value == worst.value)
   name_dots(if is_everywhere { Dot.all } else { dots_of(worst.row) })
 }
 
@@ -80,7 +80,7 @@ fn checks(assessment: Assessment) -> Text {
   var lines: List<List<Text>> = [["Check", "Worst", "Limit", "Result", "Where"]]
   for measure in Measure.all {
     worst = assessment.worst(measure)
-    bound = if measure.is_minimum { "at least" } else { "at most" }
+    bound = if measure.is_minimum() { "at least" } else { "at most" }
     limit = "{bound} {measure.limit(assessment.job, assessment.design)} {measure.unit}"
     lines.push([
       measure.label,

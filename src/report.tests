@@ -46,8 +46,9 @@ fn Draw.strips(self, job: Job, row: Row) -> List<Behavior> {
 fn Draw.job(self) -> Job {
   var job = sample_job()
   for (measure, row) in @limits {
-    worst = @strips(job, row).max_by(strip => measure.badness(strip)) else panic("there's a case")
-    value = max(measure.value(worst), 0.001)
+    worst =
+      @strips(job, row).max_by(strip => measure.figure.badness(strip)) else panic("there's a case")
+    value = max(measure.figure.value(worst), 0.001)
     match measure {
       :dot_height => job.reading.min_height_mm = Mm.units((value * 1e3).to_int_clamped(1, 1000))
       :holding_force => job.reading.min_holding_force_mn = value
@@ -77,7 +78,7 @@ test "a line names exactly the dots that break its limit, in rising order" (draw
     limit = measure.limit(job, design)
     broken = [1, 2, 3, 4, 5, 6, 7, 8].filter(dot => {
       row = [0, 1, 2, 0, 1, 2, 3, 3][dot - 1]
-      draw.strips(job, row).any(strip => not measure.meets(measure.value(strip), limit))
+      draw.strips(job, row).any(strip => not measure.meets(measure.figure.value(strip), limit))
     })
 
     expect dots_named(lines[at + 1]) == broken
@@ -95,5 +96,5 @@ test "the most strained strip is the worst for a strain that fails" (draw: Draw)
 
   strain = [Measure.ceramic_strain, :shim_strain].first_where(kind => not assessment.meets(kind))
     else Measure.ceramic_strain
-  expect (strain.value(solve(job, shown)) - assessment.worst(strain).value).abs() < 1e-6
+  expect (strain.figure.value(solve(job, shown)) - assessment.worst(strain).value).abs() < 1e-6
 }

@@ -1,57 +1,42 @@
 // Finds the worst that a row's strips do, among the strips that it's given.
 import ./bender { Behavior, solve }
 import ./design { Design, Row }
+import ./figure { Figure, figure_count }
 import ./job { Job }
 import ./limits { Measure }
 import ./tolerance { Case, Point, Tolerances }
 
-// The worst value of a measure, and where it occurs.
+// The worst value of a figure, and where it occurs.
 pub data Extreme { value: F64, row: Row, point: Point }
 
-// The worst that a row's strips do. There's an extreme for each Measure.
-pub data RowSurvey { extremes: [Extreme; 7], rise: Extreme, drop: Extreme }
+// This keeps a NaN, so that it can't hide behind a good case.
+pub fn worse(figure: Figure, a: Extreme, b: Extreme) -> Extreme {
+  if a.value.is_nan() or figure.is_as_good(b.value, a.value) { a } else { b }
+}
 
-pub fn RowSurvey.worst(self, measure: Measure) -> Extreme { @extremes[Int(measure)] }
+// The worst that a row's strips do, in each figure.
+pub data RowSurvey { extremes: [Extreme; figure_count] }
+
+pub fn RowSurvey.worst(self, figure: Figure) -> Extreme { @extremes[Int(figure)] }
 
 // The few cases that gave this survey its extremes, or that are nearest to them.
 pub fn RowSurvey.deciding_cases(self) -> List<Case> {
   var cases = List<Case>()
-  for extreme in @extremes[..] + [@rise, @drop] { cases.push_unique(extreme.point.case) }
+  for extreme in @extremes { cases.push_unique(extreme.point.case) }
   cases
-}
-
-// These keep a NaN, so that it can't hide behind a good case.
-fn lesser(a: Extreme, b: Extreme) -> Extreme {
-  if a.value.is_nan() or a.value <= b.value { a } else { b }
-}
-
-fn greater(a: Extreme, b: Extreme) -> Extreme {
-  if a.value.is_nan() or a.value >= b.value { a } else { b }
-}
-
-pub fn worse(measure: Measure, a: Extreme, b: Extreme) -> Extreme {
-  if measure.is_minimum { lesser(a, b) } else { greater(a, b) }
 }
 
 // A survey of just one strip.
 fn RowSurvey.new(behavior: Behavior, row: Row, point: Point) -> RowSurvey {
-  var extremes = [Extreme { value: 0.0, row, point }; 7]
-  for index, measure in Measure.all { extremes[index].value = measure.value(behavior) }
-
-  RowSurvey {
-    extremes,
-    rise: Extreme { value: behavior.rise, row, point },
-    drop: Extreme { value: behavior.drop, row, point },
-  }
+  var extremes = [Extreme { value: 0.0, row, point }; figure_count]
+  for index, figure in Figure.all { extremes[index].value = figure.value(behavior) }
+  RowSurvey { extremes }
 }
 
 fn RowSurvey.merge(edit self, other: RowSurvey) {
-  for index, measure in Measure.all {
-    @extremes[index] = worse(measure, @extremes[index], other.extremes[index])
+  for index, figure in Figure.all {
+    @extremes[index] = worse(figure, @extremes[index], other.extremes[index])
   }
-
-  @rise = greater(@rise, other.rise)
-  @drop = greater(@drop, other.drop)
 }
 
 // The requirements on one strip, written out apart from the tables in limits.stet.
@@ -67,7 +52,7 @@ spec fn is_sound(job: Job, design: Design, strip: Behavior) -> Bool {
 
 pub spec fn RowSurvey.meets_all(self, job: Job, design: Design) -> Bool {
   every measure: Measure {
-    measure.meets(@worst(measure).value, measure.limit(job, design))
+    measure.meets(@worst(measure.figure).value, measure.limit(job, design))
   }
 }
 
@@ -88,18 +73,18 @@ pub spec fn travel_in(job: Job, design: Design, row: Row, case: Case) -> (F64, F
 }
 
 pub spec fn RowSurvey.covers(self, travel: (F64, F64)) -> Bool {
-  (@rise.value.is_nan() or travel.0 <= @rise.value)
-    and (@drop.value.is_nan() or travel.1 <= @drop.value)
+  (@worst(:rise).value.is_nan() or travel.0 <= @worst(:rise).value)
+    and (@worst(:drop).value.is_nan() or travel.1 <= @worst(:drop).value)
 }
 
 pub spec fn RowSurvey.travels_as_far(self, other: RowSurvey) -> Bool {
-  @covers((other.rise.value, other.drop.value))
+  @covers((other.worst(:rise).value, other.worst(:drop).value))
 }
 
 // Whether a survey's rise and drop are each those of some case.
 pub spec fn RowSurvey.travels_in_cases(self, job: Job, design: Design, row: Row) -> Bool {
-  identical(@rise.value, travel_in(job, design, row, @rise.point.case).0)
-    and identical(@drop.value, travel_in(job, design, row, @drop.point.case).1)
+  identical(@worst(:rise).value, travel_in(job, design, row, @worst(:rise).point.case).0)
+    and identical(@worst(:drop).value, travel_in(job, design, row, @worst(:drop).point.case).1)
 }
 
 fn survey_case(

@@ -61,7 +61,7 @@ fn expect_mounts_covered(
 }
 
 fn expect_no_worse(survey: RowSurvey, measure: Measure, value: F64) {
-  worst = survey.worst(measure).value
+  worst = survey.worst(measure.figure).value
   expect measure.meets(value, worst) or is_close(value, worst)
 }
 
