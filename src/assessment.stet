@@ -4,7 +4,7 @@ import ./job { Job, Mm }
 import ./limits { Dimension, Measure }
 import ./peaks { has_sound_peaks, is_sound_row, survey_throughout }
 import ./stack { Distance, Dot, Stack, Travel, max_travel }
-import ./survey { Extreme, RowSurvey, is_sound_at, is_sound_in, survey_row, travel_in, worse }
+import ./survey { Extreme, RowSurvey, is_sound_at, survey_cases, travel_at, worse }
 import ./tolerance { Case, Point, case_count }
 
 // The multiplication can round either way, so `ceil` alone could come out short.
@@ -61,16 +61,16 @@ pub fn assess_cases(job: Job, design: Design, cases: [Case]) -> Assessment {
   claim identical(result.job, job) and identical(result.design, design)
   claim every row in 0..row_count {
     result.rows[row].meets_all(job, design)
-      == every case in cases { is_sound_in(job, design, row, case) }
+      == every case in cases { is_sound_at(job, design, row, Point { case }) }
   }
 
   claim every row in 0..row_count { result.rows[row].travels_in_cases(job, design, row) }
 
   Assessment(job, design, [
-    survey_row(job, design, 0, cases),
-    survey_row(job, design, 1, cases),
-    survey_row(job, design, 2, cases),
-    survey_row(job, design, 3, cases),
+    survey_cases(job, design, 0, cases),
+    survey_cases(job, design, 1, cases),
+    survey_cases(job, design, 2, cases),
+    survey_cases(job, design, 3, cases),
   ])
 }
 
@@ -108,7 +108,7 @@ pub fn assess(job: Job, design: Design) -> Assessment {
 
   claim every row in 0..row_count {
     every case in 0..case_count {
-      allows(result.travels[row], travel_in(job, design, row, case))
+      allows(result.travels[row], travel_at(job, design, row, Point { case }))
     }
   }
 

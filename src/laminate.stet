@@ -21,7 +21,8 @@ pub type Beam {
 // A downward force, at a distance from the clamp.
 pub data Load { force: F64, at: F64 }
 
-pub fn Beam.new(layers: [Layer], width: F64) -> Beam {
+// It's inline for the same reason as `solve` in bender.stet.
+pub inline fn Beam.new(layers: [Layer], width: F64) -> Beam {
   var axial = 0.0, first_moment = 0.0, pull = 0.0, bottom = 0.0
   for layer in layers {
     weight = layer.modulus * layer.thickness

@@ -1,13 +1,15 @@
 // Surveys a row between its tolerance cases too, by choosing what to climb for and where to start.
-import ./bender { gauges }
+import ./bender { Behavior, gauges, solve }
 import ./climb { highest_peak, only_peak }
 import ./design { Design, Row }
 import ./figure { Figure }
 import ./job { Job }
-import ./survey {
-  RowSurvey, is_sound_at, is_sound_in, solve_at, survey_further, survey_row, travel_in,
-}
+import ./survey { RowSurvey, is_sound_at, survey_cases, travel_at }
 import ./tolerance { Point, Tolerances, all_cases, case_count, nominal }
+
+fn solve_at(job: Job, tolerances: Tolerances, point: Point) -> Behavior {
+  solve(job, tolerances.specimen_at(point))
+}
 
 // The worst points that can be found between a survey's cases.
 fn peaks(job: Job, design: Design, row: Row, survey: RowSurvey) -> List<Point> {
@@ -37,13 +39,13 @@ fn peaks(job: Job, design: Design, row: Row, survey: RowSurvey) -> List<Point> {
 // What a row has to do for its design to pass.
 pub spec fn is_sound_row(job: Job, design: Design, row: Row) -> Bool {
   is_sound_at(job, design, row, nominal)
-    and every case in 0..case_count { is_sound_in(job, design, row, case) }
+    and every case in 0..case_count { is_sound_at(job, design, row, Point { case }) }
 }
 
 // Whether every strip that a climb ends on is sound, whichever figure it was climbed for.
 pub spec fn has_sound_peaks(job: Job, design: Design, row: Row) -> Bool {
   opaque
-  if all_cases() returns cases and survey_row(job, design, row, cases) returns corners {
+  if all_cases() returns cases and survey_cases(job, design, row, cases) returns corners {
     if peaks(job, design, row, corners) returns points {
       every point in points { is_sound_at(job, design, row, point) }
     }
@@ -59,11 +61,12 @@ pub fn survey_throughout(job: Job, design: Design, row: Row) -> RowSurvey {
     result.meets_all(job, design)
   }
 
-  claim every case in 0..case_count { result.covers(travel_in(job, design, row, case)) }
+  claim every case in 0..case_count { result.covers(travel_at(job, design, row, Point { case })) }
 
-  corners = survey_row(job, design, row, all_cases())
-  points = peaks(job, design, row, corners) + [nominal]
-  prove corners.meets_all(job, design)
-    == every case in 0..case_count { is_sound_in(job, design, row, case) }
-  survey_further(job, design, row, corners, points)
+  var survey = survey_cases(job, design, row, all_cases())
+  prove survey.meets_all(job, design)
+    == every case in 0..case_count { is_sound_at(job, design, row, Point { case }) }
+  points = peaks(job, design, row, survey) + [nominal]
+  survey.include(job, design, row, points)
+  survey
 }

@@ -1,4 +1,3 @@
-import ./bender { solve }
 import ./design { row_count }
 import ./helpers { Notch, Slack, Workshop, between, is_close, sample_job }
 import ./job { Glue, Mm, Sheet }

@@ -5,8 +5,8 @@ import ./job { Job }
 import ./order { Money }
 import ./ranking { Aim, Rank, costs, price_of, rank }
 import ./stack { Distance }
-import ./survey { travel_in }
-import ./tolerance { Case, all_cases, case_count }
+import ./survey { travel_at }
+import ./tolerance { Case, Point, all_cases, case_count }
 
 pub spec fn has_price(job: Job, aim: Aim, design: Design, price: Money?) -> Bool {
   if price_of(job, aim, design) returns found { found == price }
@@ -40,7 +40,7 @@ proof fn row_needs_no_more_room(
 ) {
   require part.rows[row].travels_in_cases(job, design, row)
   require every case in 0..case_count {
-    allows(whole.travels[row], travel_in(job, design, row, case))
+    allows(whole.travels[row], travel_at(job, design, row, Point { case }))
   }
 
   claim part.travels[row].rise <= whole.travels[row].rise

@@ -26,13 +26,6 @@ pub fn RowSurvey.deciding_cases(self) -> List<Case> {
   cases
 }
 
-// A survey of just one strip.
-fn RowSurvey.new(behavior: Behavior, row: Row, point: Point) -> RowSurvey {
-  var extremes = [Extreme { value: 0.0, row, point }; figure_count]
-  for index, figure in Figure.all { extremes[index].value = figure.value(behavior) }
-  RowSurvey { extremes }
-}
-
 fn RowSurvey.merge(edit self, other: RowSurvey) {
   for index, figure in Figure.all {
     @extremes[index] = worse(figure, @extremes[index], other.extremes[index])
@@ -56,19 +49,14 @@ pub spec fn RowSurvey.meets_all(self, job: Job, design: Design) -> Bool {
   }
 }
 
-pub spec fn is_sound_in(job: Job, design: Design, row: Row, case: Case) -> Bool {
-  opaque
-  is_sound(job, design, solve(job, Tolerances(job, design, row).specimen(case)))
-}
-
 pub spec fn is_sound_at(job: Job, design: Design, row: Row, point: Point) -> Bool {
   opaque
   is_sound(job, design, solve(job, Tolerances(job, design, row).specimen_at(point)))
 }
 
-pub spec fn travel_in(job: Job, design: Design, row: Row, case: Case) -> (F64, F64) {
+pub spec fn travel_at(job: Job, design: Design, row: Row, point: Point) -> (F64, F64) {
   opaque
-  strip = solve(job, Tolerances(job, design, row).specimen(case))
+  strip = solve(job, Tolerances(job, design, row).specimen_at(point))
   (strip.rise, strip.drop)
 }
 
@@ -83,75 +71,66 @@ pub spec fn RowSurvey.travels_as_far(self, other: RowSurvey) -> Bool {
 
 // Whether a survey's rise and drop are each those of some case.
 pub spec fn RowSurvey.travels_in_cases(self, job: Job, design: Design, row: Row) -> Bool {
-  identical(@worst(:rise).value, travel_in(job, design, row, @worst(:rise).point.case).0)
-    and identical(@worst(:drop).value, travel_in(job, design, row, @worst(:drop).point.case).1)
+  (rise, drop) = (@worst(:rise), @worst(:drop))
+  identical(rise.value, travel_at(job, design, row, Point { case: rise.point.case }).0)
+    and identical(drop.value, travel_at(job, design, row, Point { case: drop.point.case }).1)
 }
 
-fn survey_case(
+// It's inline so that the loop over cases has a copy that's made for them.
+inline fn survey_strip(
   job: Job,
   design: Design,
   tolerances: Tolerances,
   row: Row,
-  case: Case,
+  point: Point,
 ) -> RowSurvey {
   proved require identical(tolerances, Tolerances(job, design, row))
 
-  claim result.meets_all(job, design) == is_sound_in(job, design, row, case)
-  claim result.covers(travel_in(job, design, row, case))
-  claim result.travels_in_cases(job, design, row)
+  claim result.meets_all(job, design) == is_sound_at(job, design, row, point)
+  claim result.covers(travel_at(job, design, row, point))
+  claim if point.insets == 0 { result.travels_in_cases(job, design, row) }
 
-  RowSurvey(solve(job, tolerances.specimen(case)), row, Point { case })
+  behavior = solve(job, tolerances.specimen_at(point))
+  var extremes = [Extreme { value: 0.0, row, point }; figure_count]
+  for index, figure in Figure.all { extremes[index].value = figure.value(behavior) }
+  RowSurvey { extremes }
 }
 
-pub fn survey_row(job: Job, design: Design, row: Row, cases: [Case]) -> RowSurvey {
+// This is the search's inner loop. It takes cases and not points, since the compiler then knows
+// that none has an inset. With one loop for both, a search takes a tenth longer or more.
+pub fn survey_cases(job: Job, design: Design, row: Row, cases: [Case]) -> RowSurvey {
   require cases.size > 0
 
-  claim result.meets_all(job, design) == every case in cases { is_sound_in(job, design, row, case) }
-  claim every case in cases { result.covers(travel_in(job, design, row, case)) }
+  claim result.meets_all(job, design)
+    == every case in cases { is_sound_at(job, design, row, Point { case }) }
+  claim every case in cases { result.covers(travel_at(job, design, row, Point { case })) }
   claim result.travels_in_cases(job, design, row)
 
   tolerances = Tolerances(job, design, row)
-  var survey = survey_case(job, design, tolerances, row, cases[0])
+  var survey = survey_strip(job, design, tolerances, row, Point { case: cases[0] })
   for at in 1..cases.size {
     invariant survey.meets_all(job, design)
-      == every case in cases[..at] { is_sound_in(job, design, row, case) }
+      == every case in cases[..at] { is_sound_at(job, design, row, Point { case }) }
 
-    survey.merge(survey_case(job, design, tolerances, row, cases[at]))
+    survey.merge(survey_strip(job, design, tolerances, row, Point { case: cases[at] }))
   }
 
   survey
 }
 
-pub fn solve_at(job: Job, tolerances: Tolerances, point: Point) -> Behavior {
-  solve(job, tolerances.specimen_at(point))
-}
-
-fn survey_point(job: Job, design: Design, row: Row, point: Point) -> RowSurvey {
-  claim result.meets_all(job, design) == is_sound_at(job, design, row, point)
-
-  RowSurvey(solve_at(job, Tolerances(job, design, row), point), row, point)
-}
-
-pub fn survey_further(
-  job: Job,
-  design: Design,
-  row: Row,
-  so_far: RowSurvey,
-  points: [Point],
-) -> RowSurvey {
-  claim result.meets_all(job, design)
-    == (so_far.meets_all(job, design)
+// Adds strips from anywhere within the tolerances.
+pub fn RowSurvey.include(edit self, job: Job, design: Design, row: Row, points: [Point]) {
+  claim @meets_all(job, design)
+    == ((old self).meets_all(job, design)
       and every point in points { is_sound_at(job, design, row, point) })
-  claim result.travels_as_far(so_far)
+  claim @travels_as_far(old self)
 
-  var survey = so_far
+  tolerances = Tolerances(job, design, row)
   for at, point in points {
-    invariant survey.meets_all(job, design)
-      == (so_far.meets_all(job, design)
+    invariant @meets_all(job, design)
+      == ((old self).meets_all(job, design)
         and every done in points[..at] { is_sound_at(job, design, row, done) })
 
-    survey.merge(survey_point(job, design, row, point))
+    @merge(survey_strip(job, design, tolerances, row, point))
   }
-
-  survey
 }

@@ -71,7 +71,7 @@ test "the cases cover every strip that's built from parts at the ends of their t
 ) {
   job = workshop.job()
   design = workshop.design(job)
-  survey = survey_row(job, design, row, all_cases())
+  survey = survey_cases(job, design, row, all_cases())
   for sandwich in sandwiches(job, design) {
     var layers = copy sandwich
     for d31 in percent_ends(design.ceramic.d31_pm_per_v, design.ceramic.d31_tolerance_percent) {

@@ -40,7 +40,7 @@ pub const step_count = 1 << inset_bits
 
 const inset_bits = 9
 
-// Anywhere within the tolerances. It's a case, with each factor moved in by some steps from its
+// Any strip within the tolerances. It's a case, with each factor moved in by some steps from its
 // end. The steps are packed in one number, since an array here halves the speed of a survey.
 pub data Point { case: Case, insets: i128 = 0 }
 
@@ -140,7 +140,10 @@ pub fn Tolerances.specimen(self, case: Case) -> Specimen {
   Specimen { values }
 }
 
-pub fn Tolerances.specimen_at(self, point: Point) -> Specimen {
+// A search solves millions of cases. This is inline so that they go straight to `specimen`.
+pub inline fn Tolerances.specimen_at(self, point: Point) -> Specimen {
+  if point.insets == 0 { return @specimen(point.case) }
+
   var values = [0.0; factor_count]
   for index, range in @bands {
     inward = (range.high - range.low) * (F64(point.inset(index)) / F64(step_count))
