@@ -1,5 +1,6 @@
 import ./bender { solve }
-import ./helpers { Slack, Workshop, first_design, passing_design, sample_design, sample_job }
+import ./hard_workshops { hidden_peak }
+import ./helpers { first_design, passing_design, sample_design, sample_job }
 import ./job { Glue, Sheet }
 import ./tolerance { Factor, Tolerances }
 
@@ -110,35 +111,6 @@ test "each extreme names the row and the case that give it" {
     strip = Tolerances(job, design, worst.row).specimen_at(worst.point)
     expect measure.figure.value(solve(job, strip)) == worst.value
   }
-}
-
-// Its shim has one peak of strain by the pin, and a higher one at the clamp of a different strip.
-const hidden_peak = Workshop {
-  ceramic: 2,
-  shim: 9,
-  glue: 10,
-  ceramic_modulus: 1,
-  shim_modulus: 9,
-  glue_modulus: 16,
-  d31: 3,
-  volts: 10,
-  width: 10,
-  length: 5,
-  overhang: 12,
-  stop: 10,
-  slack: Slack {
-    ceramic: 18,
-    shim: 5,
-    glue: 18,
-    ceramic_modulus: 7,
-    shim_modulus: 11,
-    d31: 1,
-    volts: 6,
-    width: 4,
-    length: 1,
-    rest: 12,
-    stop: 13,
-  },
 }
 
 test "a shim fails at its highest peak of strain, though a lower one is within its limit" {
