@@ -2,32 +2,35 @@ import ./design { row_count }
 import ./hard_workshops { hard_workshops, twin_rise }
 import ./helpers { Notch, Workshop, between, is_close, sample_job }
 import ./job { Glue, Mm, Sheet }
-import ./limits { Measure }
 import ./tolerance { Factor, Specimen, factor_count }
+
+// Each kind of job has figures that are worst in a tolerance case. The survey has to find those
+// exactly, since no climb is needed.
+//
+// The voltage and the field always are. The lowered dot is too if the ceramic is stiff and the glue
+// thin, as in any Workshop, but a soft film on thick glue can curl least between the cases. With
+// the sample's narrow tolerances, so is the holding force.
+const exact_in_film: List<Figure> = [:field, :volts]
+const exact_in_workshop: List<Figure> = [:field, :volts, :lowered_height]
+const exact_in_sample: List<Figure> = [:field, :volts, :lowered_height, :holding_force]
 
 // A climb ends within a step of its peak, so it may fall short by this much.
 fn step_error(worst: F64) -> F64 { 0.0001 * max(worst.abs(), 1.0) }
 
-// Expects a survey to be as bad as this strip. The holding force only has a peak between the cases
-// if the tolerances are wide.
-fn expect_covered(survey: RowSurvey, job: Job, strip: Specimen, is_wide: Bool) {
-  solved = solve(job, strip)
-  for measure in Measure.all {
-    worst = survey.worst(measure.figure).value
-    bound = match measure {
-      :dot_height => worst - step_error(worst)
-      :holding_force if is_wide => worst - step_error(worst)
-      :ceramic_strain | :shim_strain => worst + step_error(worst)
-      :holding_force | :lowered_height | :field | :volts => worst
+// Expects a survey to be as bad as each of these strips, in every figure.
+fn expect_covered(survey: RowSurvey, job: Job, strips: [Specimen], exact: [Figure]) {
+  for strip in strips {
+    solved = solve(job, strip)
+    for figure in Figure.all {
+      (value, worst) = (figure.value(solved), survey.worst(figure).value)
+      if figure.is_as_good(value, worst) { continue }
+      if exact.has(figure) {
+        expect is_close(value, worst)
+      } else {
+        expect (value - worst).abs() <= step_error(worst)
+      }
     }
-
-    value = measure.figure.value(solved)
-    if is_close(value, bound) { continue }
-    if measure.is_minimum() { expect value >= bound } else { expect value <= bound }
   }
-
-  expect solved.rise <= survey.worst(:rise).value + step_error(survey.worst(:rise).value)
-  expect solved.drop <= survey.worst(:drop).value + step_error(survey.worst(:drop).value)
 }
 
 // Takes each extreme's strip, and sweeps each factor across its range.
@@ -44,10 +47,6 @@ fn nearby_strips(survey: RowSurvey, tolerances: Tolerances) -> List<Specimen> {
   }
 
   strips
-}
-
-fn expect_no_worse_nearby(survey: RowSurvey, job: Job, tolerances: Tolerances, is_wide: Bool) {
-  for strip in nearby_strips(survey, tolerances) { expect_covered(survey, job, strip, is_wide) }
 }
 
 // Takes each extreme's strip, and tries its main layers on a grid, to see past the nearest peak.
@@ -74,11 +73,12 @@ fn layer_grids(survey: RowSurvey, tolerances: Tolerances) -> List<Specimen> {
   strips
 }
 
-fn expect_no_worse_layers(survey: RowSurvey, job: Job, tolerances: Tolerances) {
-  for strip in layer_grids(survey, tolerances) { expect_covered(survey, job, strip, is_wide: true) }
+// The strips that are likeliest to be worse than a survey says.
+fn rivals(survey: RowSurvey, tolerances: Tolerances) -> List<Specimen> {
+  nearby_strips(survey, tolerances) + layer_grids(survey, tolerances)
 }
 
-fn check_between_cases(ceramic: Notch, shim: Notch, length: Notch, volts: Notch, is_brass: Bool) {
+fn check_sample_strips(ceramic: Notch, shim: Notch, length: Notch, volts: Notch, is_brass: Bool) {
   job = sample_job()
   design = Design {
     ceramic: job.ceramics[1],
@@ -89,27 +89,23 @@ fn check_between_cases(ceramic: Notch, shim: Notch, length: Notch, volts: Notch,
     volts: 300 - 10 * volts,
   }
 
-  expect_no_worse_nearby(
-    survey_throughout(job, design, 0),
-    job,
-    Tolerances(job, design, 0),
-    is_wide: false,
-  )
+  survey = survey_throughout(job, design, 0)
+  expect_covered(survey, job, nearby_strips(survey, Tolerances(job, design, 0)), exact_in_sample)
 }
 
-test "the worst cases stand for the values between them" (
+test "no strip of the sample's materials is worse than the survey says" (
   ceramic: Notch,
   shim: Notch,
   length: Notch,
   volts: Notch,
   is_brass: Bool,
 ) {
-  check_between_cases(ceramic, shim, length, volts, is_brass)
+  check_sample_strips(ceramic, shim, length, volts, is_brass)
 }
 
 test "a strain that peaks, and a dot height that dips, between two corners" {
-  check_between_cases(1, 19, 0, 2, false)
-  check_between_cases(4, 1, 0, 4, false)
+  check_sample_strips(1, 19, 0, 2, false)
+  check_sample_strips(4, 1, 0, 4, false)
 }
 
 // The climb isn't exhaustive, so a long run can still find a miss. Add such a job to
@@ -123,20 +119,20 @@ test "no strip within wide tolerances is worse than the survey says" (
   design = workshop.design(job)
   survey = survey_throughout(job, design, row)
   tolerances = Tolerances(job, design, row)
-  expect_no_worse_nearby(survey, job, tolerances, is_wide: true)
-  expect_no_worse_layers(survey, job, tolerances)
+  var strips = rivals(survey, tolerances)
   for notches in others {
     var strip = Specimen { values: [0.0; factor_count] }
     for factor, band in tolerances.bands {
       strip.values[factor] = between(band.low, band.high, notches[factor])
     }
 
-    expect_covered(survey, job, strip, is_wide: true)
+    strips.push(strip)
   }
+
+  expect_covered(survey, job, strips, exact_in_workshop)
 }
 
-// A Workshop's ceramic is stiff and its glue thin, so its lowered dot is worst in a tolerance case.
-// A soft film on thick, uneven glue can curl least anywhere between them.
+// A Workshop with a soft film for its ceramic, on thick, uneven glue.
 data Film {
   workshop: Workshop,
   film: Notch,
@@ -171,19 +167,11 @@ fn Film.job(self) -> Job {
   job
 }
 
-// Every measure is held to the same mark, so none can be left out of the climb.
 test "no strip of a soft film on thick glue is worse than the survey says" (film: Film, row: Row) {
   job = film.job()
   design = film.workshop.design(job)
   survey = survey_throughout(job, design, row)
-  tolerances = Tolerances(job, design, row)
-  for strip in nearby_strips(survey, tolerances) + layer_grids(survey, tolerances) {
-    solved = solve(job, strip)
-    for measure in Measure.all {
-      (worst, value) = (survey.worst(measure.figure).value, measure.figure.value(solved))
-      expect measure.meets(value, worst) or (value - worst).abs() <= step_error(worst)
-    }
-  }
+  expect_covered(survey, job, rivals(survey, Tolerances(job, design, row)), exact_in_film)
 }
 
 test "the highest peak is found, though it's far from the worst case" {
@@ -191,9 +179,7 @@ test "the highest peak is found, though it's far from the worst case" {
   job = workshop.job()
   design = workshop.design(job)
   survey = survey_throughout(job, design, row)
-  tolerances = Tolerances(job, design, row)
-  expect_no_worse_nearby(survey, job, tolerances, is_wide: true)
-  expect_no_worse_layers(survey, job, tolerances)
+  expect_covered(survey, job, rivals(survey, Tolerances(job, design, row)), exact_in_workshop)
 }
 
 test "the highest rise is found, though two moduli have to change to reach it" {
