@@ -1,7 +1,9 @@
 # Notes
 
 ## Open questions
-None.
+- Should the climb try harder on soft films? In one that src/peaks.tests keeps, it stops 0.0004 mm above
+  the lowest dot, where the tests ask for 0.0001. A limit between the two would pass wrongly. Mending
+  it would change answers, so it's been left.
 
 ## Rules that must always hold
 1. Each of the cell's eight dots gets exactly one strip.

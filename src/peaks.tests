@@ -1,6 +1,6 @@
 import ./design { row_count }
 import ./hard_workshops { hard_workshops, twin_rise }
-import ./helpers { Notch, Workshop, between, is_close, sample_job }
+import ./helpers { Notch, Slack, Workshop, between, is_close, sample_job }
 import ./job { Glue, Mm, Sheet }
 import ./tolerance { Factor, Specimen, factor_count }
 
@@ -172,6 +172,20 @@ test "no strip of a soft film on thick glue is worse than the survey says" (film
   design = film.workshop.design(job)
   survey = survey_throughout(job, design, row)
   expect_covered(survey, job, rivals(survey, Tolerances(job, design, row)), exact_in_film)
+}
+
+// A long run of the test above found this one, which misses that test's mark. NOTES.md asks whether
+// to mend the climb for it.
+test "the climb is known to stop 0.0004 mm above one film's lowest dot" {
+  slack = Slack { ceramic: 2, rest: 18 }
+  workshop = Workshop { shim_modulus: 1, volts: 1, length: 2, rest: 18, slack }
+  job = Film { workshop, film: 0, film_modulus: 2, shim: 0, glue: 0, glue_modulus: 0 }.job()
+  design = workshop.design(job)
+  survey = survey_throughout(job, design, 0)
+  lowest =
+    rivals(survey, Tolerances(job, design, 0)).map(strip => solve(job, strip).dot_height).min()
+  expect survey.worst(:dot_height).value.to_fixed(5) == "0.59662"
+  expect lowest?.to_fixed(5) == "0.59626"
 }
 
 test "the highest peak is found, though it's far from the worst case" {
