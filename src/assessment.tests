@@ -1,6 +1,6 @@
 import ./bender { solve }
 import ./hard_workshops { hidden_peak }
-import ./helpers { first_design, passing_design, sample_design, sample_job }
+import ./helpers { first_design, passing_design, sample_design, sample_job, sample_job_varying }
 import ./job { Glue, Sheet }
 import ./tolerance { Factor, Tolerances }
 
@@ -130,26 +130,9 @@ test "a shim fails at its highest peak of strain, though a lower one is within i
 
 // The sample, with no tolerance but that of a glass-epoxy shim, which is 0.3 ± 0.15 mm.
 fn loose_shim_job() -> Job {
-  var job = sample_job()
+  var job = sample_job_varying([])
   job.ceramics = [job.ceramics[1]]
-  job.ceramics[0].sheet.value.thickness_tolerance_mm = 0
-  job.ceramics[0].sheet.value.modulus_tolerance_percent = 0.0
-  job.ceramics[0].d31_tolerance_percent = 0.0
-  job.shims = [
-    Sheet {
-      ..job.shims[1],
-      thicknesses_mm: [0.3],
-      thickness_tolerance_mm: 0.15,
-      modulus_tolerance_percent: 0.0,
-    },
-  ]
-
-  job.glue.thickness_tolerance_mm = 0
-  job.supply.tolerance_percent = 0.0
-  job.cut.width_tolerance_mm = 0
-  job.cut.length_tolerance_mm = 0
-  job.pin.rest_tolerance_mm = 0
-  job.pin.stop_tolerance_mm = 0
+  job.shims = [Sheet { ..job.shims[1], thicknesses_mm: [0.3], thickness_tolerance_mm: 0.15 }]
   job
 }
 

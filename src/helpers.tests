@@ -39,6 +39,47 @@ pub fn passing_design(job: Job) -> Design {
   Design { ..sample_design(job), ceramic_mm: 0.3, shim_mm: 0.2, length_mm: 52 }
 }
 
+// A job's tolerances. A material's stands for that of every ceramic, or of every shim.
+pub type Tolerance =
+  | ceramic
+  | shim
+  | ceramic_modulus
+  | shim_modulus
+  | d31
+  | glue
+  | volts
+  | width
+  | length
+  | rest
+  | stop
+
+// The sample job, with all its tolerances cleared but these.
+pub fn sample_job_varying(kept: [Tolerance]) -> Job {
+  var job = sample_job()
+  for tolerance in Tolerance.all {
+    if kept.has(tolerance) { continue }
+    match tolerance {
+      :ceramic => for edit ceramic in job.ceramics {
+        ceramic.sheet.value.thickness_tolerance_mm = 0
+      }
+      :shim => for edit shim in job.shims { shim.thickness_tolerance_mm = 0 }
+      :ceramic_modulus => for edit ceramic in job.ceramics {
+        ceramic.sheet.value.modulus_tolerance_percent = 0.0
+      }
+      :shim_modulus => for edit shim in job.shims { shim.modulus_tolerance_percent = 0.0 }
+      :d31 => for edit ceramic in job.ceramics { ceramic.d31_tolerance_percent = 0.0 }
+      :glue => job.glue.thickness_tolerance_mm = 0
+      :volts => job.supply.tolerance_percent = 0.0
+      :width => job.cut.width_tolerance_mm = 0
+      :length => job.cut.length_tolerance_mm = 0
+      :rest => job.pin.rest_tolerance_mm = 0
+      :stop => job.pin.stop_tolerance_mm = 0
+    }
+  }
+
+  job
+}
+
 // For a quantity whose range covers several powers of ten.
 fn scaled(low: F64, high: F64, notch: Notch) -> F64 {
   low * (high / low).pow(between(0.0, 1.0, notch))

@@ -1,13 +1,13 @@
 // Compares the search with a model that assesses every design in full, and then applies the rules
 // in NOTES.md one after another.
-import ./helpers { Notch, between, is_close, passing_design, sample_job }
+import ./helpers { Notch, between, is_close, passing_design, sample_job_varying }
 import ./job { Mm, Sheet }
 import ./order { Entry }
 import ./quote { quote_for }
 
 // Small enough to assess every design. That's quicker without the tolerances that matter least.
 fn small_job() -> Job {
-  var job = sample_job()
+  var job = sample_job_varying([:ceramic, :shim, :ceramic_modulus, :d31, :volts, :rest])
   job.ceramics = [job.ceramics[1]]
   job.ceramics[0].sheet.value.thicknesses_mm = [0.3, 0.25]
   job.ceramics[0].sheet.value.max_microstrain = 650.0
@@ -15,11 +15,6 @@ fn small_job() -> Job {
   job.shims[1].thicknesses_mm = [0.3, 0.1]
   job.supply.step_volts = 90
   job.cut.length_step_mm = 11
-  job.glue.thickness_tolerance_mm = 0
-  job.cut.width_tolerance_mm = 0
-  job.cut.length_tolerance_mm = 0
-  job.pin.stop_tolerance_mm = 0
-  for edit shim in job.shims { shim.modulus_tolerance_percent = 0.0 }
   job
 }
 
@@ -171,21 +166,8 @@ test "if nothing passes, the search finds the nearest miss" {
 
 // A job that has only its shims' thickness tolerances, and that most designs pass.
 fn easy_job() -> Job {
-  var job = sample_job()
-  for edit ceramic in job.ceramics {
-    ceramic.sheet.value.thickness_tolerance_mm = 0
-    ceramic.sheet.value.modulus_tolerance_percent = 0.0
-    ceramic.sheet.value.max_microstrain = 2000.0
-    ceramic.d31_tolerance_percent = 0.0
-  }
-
-  for edit shim in job.shims { shim.modulus_tolerance_percent = 0.0 }
-  job.glue.thickness_tolerance_mm = 0
-  job.supply.tolerance_percent = 0.0
-  job.cut.width_tolerance_mm = 0
-  job.cut.length_tolerance_mm = 0
-  job.pin.rest_tolerance_mm = 0
-  job.pin.stop_tolerance_mm = 0
+  var job = sample_job_varying([:shim])
+  for edit ceramic in job.ceramics { ceramic.sheet.value.max_microstrain = 2000.0 }
   job.finger.press_mn = 5.0
   job.reading.min_holding_force_mn = 5.0
   job.cell.max_height_mm = 20
