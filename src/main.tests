@@ -3,8 +3,8 @@ import server/scenarios { CommandResult, read_file, run_command, write_file }
 import ./helpers { sample_order_text, sample_text }
 import ./variants { with_fields }
 
-const check_report: Str = embed "../test/check.out"
-const design_report: Str = embed "../test/design.out"
+const check_report: Str = embed "../test/reports/check.out"
+const design_report: Str = embed "../test/reports/design.out"
 const laminate = "--ceramic PZT-5H --ceramic-mm 0.3 --shim brass --shim-mm 0.2"
 const good_check = "check job {laminate} --length-mm 52 --volts 280"
 
@@ -170,58 +170,25 @@ test "the nearest miss fits the depth, though a deeper design breaks fewer limit
   })
 }
 
-test "check prints the order after a passing design's report" with scenarios {
-  order = """
-    Order: cells 40, strips of each length 88
-    Ceramic: 0.300 mm PZT-5H, sheet 72.000 x 72.000 mm
-      sheets 31, lanes per sheet 23, along
-      lanes 1-176: 1 x 66.500
-      lanes 177-352: 1 x 64.000
-      lanes 353-528: 1 x 61.500
-      lanes 529-704: 1 x 59.000
-      buy 31 at 1900.00: 58900.00
-    Shim: 0.200 mm brass, sheet 300.000 x 150.000 mm
-      sheets 2, lanes per sheet 48, along
-      lanes 1-22: 4 x 66.500
-      lanes 23-44: 4 x 64.000
-      lanes 45-66: 4 x 61.500
-      lanes 67-83: 5 x 59.000
-      lane 84: 3 x 59.000
-      buy 1 at 210.00: 210.00
-    Total: 59110.00, or 1477.75 a cell
-    """
+const sample_plan: Str = embed "../test/reports/plan_sample_order.out"
 
+test "check prints the order after a passing design's report" with scenarios {
   with_tool(() => {
     expect run_command("{good_check} --order order")
-      == CommandResult { stdout: "{check_report}\n{order}\n" }
+      == CommandResult { stdout: "{check_report}\n{sample_plan}" }
   })
 }
 
 // The longest piece, and ten lanes, fit the ceramic exactly. Two pieces fit the shim exactly.
-const tight_order: Str = embed "../test/tight_order.json"
+const tight_order: Str = embed "../test/orders/tight.json"
+
+const tight_plan: Str = embed "../test/reports/plan_tight_order.out"
 
 test "check plans exact fits, and rounds the spares and a cell's cost up" with scenarios {
-  order = """
-    Order: cells 3, strips of each length 7
-    Ceramic: 0.300 mm PZT-5H, sheet 30.850 x 67.700 mm
-      sheets 6, lanes per sheet 10, across
-      lanes 1-14: 1 x 66.500
-      lanes 15-28: 1 x 64.000
-      lanes 29-42: 1 x 61.500
-      lanes 43-56: 1 x 59.000
-      buy 2 at 100.03: 200.06
-    Shim: 0.200 mm brass, sheet 127.050 x 127.050 mm
-      sheets 1, lanes per sheet 42, along
-      lanes 1-7: 1 x 66.500, 1 x 59.000
-      lanes 8-14: 1 x 64.000, 1 x 61.500
-      buy 0 at 40.00: 0.00
-    Total: 200.06, or 66.69 a cell
-    """
-
   with_tool(() => {
     write_file("order", tight_order)
     expect run_command("{good_check} --order order")
-      == CommandResult { stdout: "{check_report}\n{order}\n" }
+      == CommandResult { stdout: "{check_report}\n{tight_plan}" }
   })
 }
 
@@ -293,11 +260,11 @@ test "design orders nothing when no design passes, whatever the goal" with scena
   })
 }
 
-const small_job: Str = embed "../test/orders/job.json"
+const small_job: Str = embed "../test/jobs/small.json"
 const small_order: Str = embed "../test/orders/cheapest.json"
-const narrower_report: Str = embed "../test/trials/check_narrower.out"
-const too_weak_report: Str = embed "../test/trials/check_too_weak.out"
-const shorter_report: Str = embed "../test/trials/check_shorter.out"
+const narrower_report: Str = embed "../test/reports/check_narrower.out"
+const too_weak_report: Str = embed "../test/reports/check_too_weak.out"
+const shorter_report: Str = embed "../test/reports/check_shorter.out"
 
 test "check judges and prices strips of the width that it's given" with scenarios {
   with_tool(() => {
@@ -388,8 +355,8 @@ test "each command's help describes the width and the overhang" with scenarios {
 
 // A soft film on thick, uneven glue. Its dot lowers in every tolerance case, but not on a shim of
 // 0.019 mm, which is between them.
-const film_job: Str = embed "../test/film/job.json"
-const film_report: Str = embed "../test/film/check.out"
+const film_job: Str = embed "../test/jobs/film.json"
+const film_report: Str = embed "../test/reports/check_film.out"
 
 test "check fails a design whose dot only stays up between its tolerance cases" with scenarios {
   film = "--ceramic film --ceramic-mm 0.015 --shim steel --shim-mm 0.035"
@@ -414,9 +381,9 @@ test "design passes over a dot that only stays up between its tolerance cases" w
   })
 }
 
-const high_rest_report: Str = embed "../test/failures/high_rest.out"
-const low_volts_report: Str = embed "../test/failures/low_volts.out"
-const brittle_shim_report: Str = embed "../test/failures/brittle_shim.out"
+const high_rest_report: Str = embed "../test/reports/check_high_rest.out"
+const low_volts_report: Str = embed "../test/reports/check_low_volts.out"
+const brittle_shim_report: Str = embed "../test/reports/check_brittle_shim.out"
 
 test "a line that fails for every dot says so, though one row is the worst" with scenarios {
   best = "--ceramic PZT-5H --ceramic-mm 0.25 --shim glass-epoxy --shim-mm 0.3"

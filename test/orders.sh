@@ -2,21 +2,21 @@
 # Runs the built program, $PROGRAM, on whole searches with an order. It starts in an empty folder.
 set -eu
 here=$(dirname "$0")
-cp "$here"/orders/* "$here"/../examples/* .
+cp "$here"/jobs/* "$here"/orders/* "$here"/reports/* "$here"/../examples/* .
 
-"$PROGRAM" design job.json --order cheapest.json > out
-diff cheapest.out out
+"$PROGRAM" design small.json --order cheapest.json > out
+diff design_cheapest.out out
 
 # The design with the least ceramic of all doesn't fit its sheet.
-"$PROGRAM" design job.json --order least_ceramic.json --least ceramic > out
-diff least_ceramic.out out
+"$PROGRAM" design small.json --order least_ceramic.json --least ceramic > out
+diff design_least_ceramic.out out
 
 # Sheets on hand in like entries make another design the cheapest.
-"$PROGRAM" design job.json --order like_sheets.json > out
-diff like_sheets.out out
+"$PROGRAM" design small.json --order like_sheets.json > out
+diff design_like_sheets.out out
 
 code=0
-"$PROGRAM" design job.json --order too_small.json > out 2> error || code=$?
+"$PROGRAM" design small.json --order too_small.json > out 2> error || code=$?
 test "$code" = 2
 test ! -s out
 echo "benders: no listed sheet fits any of the designs that pass" | diff - error

@@ -3,7 +3,7 @@
 # folder.
 set -eu
 here=$(dirname "$0")
-cp "$here"/speed/* "$here"/../examples/library.json .
+cp "$here"/jobs/* "$here"/reports/* "$here"/../examples/library.json .
 
 # Runs a search of so many designs, whether or not one passes. The limit is on processor time,
 # rounded up to a second, so that a busy machine doesn't count against it.
@@ -16,15 +16,15 @@ search() {
 }
 
 # One ceramic thickness and one shim, at steps of 0.1 mm and 1 V.
-search 162300 job.json
-diff design.out out
+search 162300 one_laminate.json
+diff design_one_laminate.out out
 
 # The speed mustn't depend on which way the designs improve, so this tries each goal on a thin and a
 # thick laminate, with a force that can be held and one that can't.
 for mm in 0.15 0.3; do
   for force in 20 300; do
     sed "s/\[0.25\]/[$mm]/; s/force_mn\": 50/force_mn\": $force/; s/step_mm\": 0.1/step_mm\": 0.05/" \
-      job.json > "$mm-mm-$force-mn"
+      one_laminate.json > "$mm-mm-$force-mn"
     for goal in ceramic depth height volts; do
       search 324300 "$mm-mm-$force-mn" --least "$goal"
     done
@@ -32,9 +32,9 @@ for mm in 0.15 0.3; do
 done
 
 # Nor on whether the fine steps are those of length or of voltage.
-sed 's/step_mm": 0.1/step_mm": 0.001/; s/step_volts": 1/step_volts": 10/' job.json > fine-lengths
+sed 's/step_mm": 0.1/step_mm": 0.001/; s/step_volts": 1/step_volts": 10/' one_laminate.json > fine-lengths
 search 1620030 fine-lengths
-sed 's/step_mm": 0.1/step_mm": 1/; s/max_volts": 300/max_volts": 10000/' job.json > many-volts
+sed 's/step_mm": 0.1/step_mm": 1/; s/max_volts": 300/max_volts": 10000/' one_laminate.json > many-volts
 search 540000 many-volts
 
 # Nor on the ceramics having the same worst cases. These two have wide and unlike tolerances.

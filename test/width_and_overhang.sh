@@ -3,19 +3,19 @@
 # an empty folder.
 set -eu
 here=$(dirname "$0")
-cp "$here"/orders/*.json "$here"/trials/* "$here"/../examples/* .
+cp "$here"/jobs/* "$here"/orders/* "$here"/reports/* "$here"/../examples/* .
 
-"$PROGRAM" design job.json --width-mm 2.2 --order cheapest.json > out
+"$PROGRAM" design small.json --width-mm 2.2 --order cheapest.json > out
 diff design_narrower.out out
 
-"$PROGRAM" design job.json --width-mm 2.9 --overhang-mm 0.75 > out
-diff design_both.out out
+"$PROGRAM" design small.json --width-mm 2.9 --overhang-mm 0.75 > out
+diff design_wider_shorter.out out
 
 "$PROGRAM" design library.json --width-mm 2.2 --order order.json > out
 tail -n 1 out | grep -qx "Total: 40087.50, or 1002.19 a cell"
 
 # In this shallow cell, no design passes with the job's own overhang.
-sed 's/"max_depth_mm": 70/"max_depth_mm": 58.4/' job.json > shallow
+sed 's/"max_depth_mm": 70/"max_depth_mm": 58.4/' small.json > shallow
 code=0
 "$PROGRAM" design shallow --width-mm 2.9 > out || code=$?
 test "$code" = 1
