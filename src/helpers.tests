@@ -1,7 +1,7 @@
 // Helpers that several modules' tests share.
 import format
 import ./design { Design }
-import ./job { Ceramic, Cut, Finger, Glue, Job, Mm, Pin, Reading, Sheet, parse_job }
+import ./job { Ceramic, Cut, Finger, Glue, InvalidInput, Job, Mm, Pin, Reading, Sheet, parse_job }
 import ./order { Order, parse_order }
 
 pub const sample_text: Str = embed "../examples/library.json"
@@ -11,6 +11,12 @@ pub fn sample_job() -> Job { parse_job(sample_text) }
 pub const sample_order_text: Str = embed "../examples/order.json"
 
 pub fn sample_order() -> Order { parse_order(sample_order_text, sample_job()) }
+
+// Says why some input is refused, or "accepted" if it isn't.
+pub fn refusal<T>(read_input: fn() -> T fails InvalidInput) -> Text {
+  _ = read_input() catch e { return e.message }
+  "accepted"
+}
 
 // Whether two numbers are the same but for rounding.
 pub fn is_close(actual: F64, expected: F64) -> Bool {

@@ -1,27 +1,13 @@
 import ./choice { Choice }
-import ./helpers { sample_job, sample_order, sample_order_text, sample_text }
+import ./helpers { refusal, sample_job, sample_order, sample_order_text, sample_text }
 import ./job { parse_job }
+import ./variants { with_extra_field, with_field, without_field }
 
-const fields: List<(Text, Text)> = [
-  ("cells", "40"),
-  ("spare_percent", "10"),
-  ("kerf_mm", "0.2"),
-  ("edge_mm", "1"),
-  ("thickness_mm", "0.15"),
-  ("length_mm", "72"),
-  ("width_mm", "72"),
-  ("price", "2700"),
-]
+fn refusal_of(order: Str) -> Text { refusal(() => parse_order(order, sample_job())) }
 
-// Says why the sample is refused once it has this edit.
-fn refusal(from: Str, to: Str) -> Text {
-  _ = parse_order(sample_order_text.replace(from, to), sample_job()) catch e { return e.message }
-  "accepted"
-}
-
-// Whether the sample is accepted with another value in this field.
-fn accepts(field: Str, was: Str, value: Str) -> Bool {
-  refusal("\"{field}\": {was}", "\"{field}\": {value}") == "accepted"
+// Says why the sample is refused with this value in a field.
+fn refusal_with(path: Str, value: Str) -> Text {
+  refusal_of(with_field(sample_order_text, path, value))
 }
 
 test "the sample order reads" {
@@ -31,31 +17,43 @@ test "the sample order reads" {
 }
 
 test "each number may be at either end of its range, and no further" {
-  (field, was, good, bad) = each(
-    ("cells", "40", ["1", "1000"], ["0", "1001", "1.5"]),
-    ("spare_percent", "10", ["0", "100"], ["-1", "101", "2.5"]),
-    ("kerf_mm", "0.2", ["0", "50"], ["-0.001", "50.001", "0.0005"]),
-    ("edge_mm", "1", ["0", "50"], ["-0.001", "50.001", "0.0005"]),
-    ("length_mm", "124", ["0.001", "3000"], ["0", "3000.001", "1.0005"]),
-    ("width_mm", "62", ["0.001", "3000"], ["0", "3000.001", "1.0005"]),
-    ("price", "2650.5", ["0", "1000000"], ["-0.01", "1000000.01", "1.005"]),
-    ("on_hand", "1", ["0", "100000"], ["-1", "100001", "0.5"]),
+  (path, good, bad) = each(
+    ("cells", ["1", "1000"], ["0", "1001", "1.5"]),
+    ("spare_percent", ["0", "100"], ["-1", "101", "2.5"]),
+    ("kerf_mm", ["0", "50"], ["-0.001", "50.001", "0.0005"]),
+    ("edge_mm", ["0", "50"], ["-0.001", "50.001", "0.0005"]),
+    ("ceramics[8].length_mm", ["0.001", "3000"], ["0", "3000.001", "1.0005"]),
+    ("ceramics[8].width_mm", ["0.001", "3000"], ["0", "3000.001", "1.0005"]),
+    ("ceramics[8].price", ["0", "1000000"], ["-0.01", "1000000.01", "1.005"]),
+    ("shims[3].on_hand", ["0", "100000"], ["-1", "100001", "0.5"]),
   )
 
-  for value in good { expect accepts(field, was, value) }
-  for value in bad { expect not accepts(field, was, value) }
+  for value in good { expect refusal_with(path, value) == "accepted" }
+  for value in bad { expect refusal_with(path, value) != "accepted" }
 }
 
 test "a mistake is refused with its place" {
-  expect refusal("2650.5", "-1") == "line 15: ceramics[8].price: must be 0 to 1000000"
+  expect refusal_with("ceramics[8].price", "-1")
+    == "line 15: ceramics[8].price: must be 0 to 1000000"
 }
 
 test "a field can't be added or left out" {
-  expect refusal(`"cells": 40,`, `"cells": 40, "currency": "EGP",`).contains("currency")
-  expect refusal(`"price": 95,`, `"price": 95, "grade": 1,`).contains("shims[5].grade")
-  expect refusal(`, "on_hand": 1`, "").ends_with("shims[3].on_hand: is needed")
-  for (field, value) in fields {
-    expect refusal("\"{field}\": {value},", "").ends_with("{field}: is needed")
+  expect refusal_of(with_extra_field(sample_order_text, "spare_percent", "currency", `"EGP"`))
+    .contains("currency")
+  expect refusal_of(with_extra_field(sample_order_text, "shims[5].on_hand", "grade", "1"))
+    .contains("shims[5].grade")
+  for path in [
+    "cells",
+    "spare_percent",
+    "kerf_mm",
+    "edge_mm",
+    "ceramics[0].thickness_mm",
+    "ceramics[0].length_mm",
+    "ceramics[0].width_mm",
+    "ceramics[0].price",
+    "shims[3].on_hand",
+  ] {
+    expect refusal_of(without_field(sample_order_text, path)).ends_with("{path}: is needed")
   }
 }
 
@@ -66,11 +64,12 @@ test "both lists are required, but may be empty" {
 }
 
 test "a sheet that the job doesn't stock is refused" {
-  expect refusal("PZT-5H", "brass") == "ceramics[4]: the stock has no ceramic named brass"
-  expect refusal("glass-epoxy", "PZT-5A") == "shims[4]: the stock has no shim named PZT-5A"
-  expect refusal("0.25", "0.26")
+  expect refusal_with("ceramics[4].name", `"brass"`)
+    == "ceramics[4]: the stock has no ceramic named brass"
+  expect refusal_with("shims[4].name", `"PZT-5A"`) == "shims[4]: the stock has no shim named PZT-5A"
+  expect refusal_with("ceramics[2].thickness_mm", "0.26")
     == "ceramics[2]: PZT-5A isn't stocked at 0.260 mm, only at 0.150, 0.200, 0.250, 0.300"
-  expect refusal("0.05", "0.3")
+  expect refusal_with("shims[0].thickness_mm", "0.3")
     == "shims[0]: brass isn't stocked at 0.300 mm, only at 0.050, 0.100, 0.150, 0.200"
 }
 
@@ -121,5 +120,6 @@ test "any other character that a name is refused for is given, if it's the first
 ) {
   code = each("0000", "0009", "001B", "007F", "0085", "2028", "202A", "202E", "2066", "2069")
   name = "{marked("br", marks)}\\u{code}ass\\u202b"
-  expect refusal("brass", name).ends_with("control characters, but has U+{code}")
+  expect refusal_with("shims[0].name", "\"{name}\"")
+    .ends_with("control characters, but has U+{code}")
 }

@@ -43,6 +43,20 @@ pub fn with_fields(file: Str, changes: [(Str, Str)]) -> Text {
   variant
 }
 
+// Leaves out a field, and the comma that parts it from the next one or else from the last.
+pub fn without_field(file: Str, path: Str) -> Text {
+  span = find_field(file, path)
+  (before, after) = (file[..span.name], file[span.end..])
+  if after.strip_prefix(",") is some(rest) { return "{before}{rest}" }
+  "{before.trim_end().trim_suffix(",")}{after}"
+}
+
+// Puts a new field before the one that's named.
+pub fn with_extra_field(file: Str, before: Str, name: Str, value: Str) -> Text {
+  at = find_field(file, before).name
+  "{file[..at]}\"{name}\": {value}, {file[at..]}"
+}
+
 const sample = `{"a": {"x": 1}, "list": [{"x": 1, "y": [2, 3]}, {"x": 1, "y": "z"}]}`
 
 test "a variant changes just the field that's named" {
@@ -50,4 +64,10 @@ test "a variant changes just the field that's named" {
     == `{"a": {"x": 1}, "list": [{"x": 1, "y": [2, 3]}, {"x": 9, "y": "z"}]}`
   expect with_fields(sample, [("list[0].y", "[]"), ("list[1].y", `"long"`), ("a.x", "0")])
     == `{"a": {"x": 0}, "list": [{"x": 1, "y": []}, {"x": 1, "y": "long"}]}`
+}
+
+test "a field can be added, or left out from any place" {
+  expect with_extra_field(`{"a": 1}`, "a", "b", "2") == `{"b": 2, "a": 1}`
+  expect without_field(`{"a": 1, "b": 2}`, "a") == `{ "b": 2}`
+  expect without_field(`{"a": 1, "b": 2}`, "b") == `{"a": 1}`
 }
