@@ -1,12 +1,36 @@
 // These tests run the real main on a simulated machine.
 import server/scenarios { CommandResult, read_file, run_command, write_file }
 import ./helpers { sample_order_text, sample_text }
-import ./variants { with_fields }
+import ./variants { with_field, with_fields, without_field }
 
 const check_report: Str = embed "../test/reports/check.out"
 const design_report: Str = embed "../test/reports/design.out"
-const laminate = "--ceramic PZT-5H --ceramic-mm 0.3 --shim brass --shim-mm 0.2"
-const good_check = "check job {laminate} --length-mm 52 --volts 280"
+
+// A `check` of a design that passes the sample job, but for the options that are given.
+fn check_with(
+  job: Str = "job",
+  ceramic: Str = "PZT-5H",
+  ceramic_mm: Str = "0.3",
+  shim: Str = "brass",
+  shim_mm: Str = "0.2",
+  length_mm: Str = "52",
+  volts: Str = "280",
+) -> Text {
+  laminate = "--ceramic {ceramic} --ceramic-mm {ceramic_mm} --shim {shim} --shim-mm {shim_mm}"
+  "check {job} {laminate} --length-mm {length_mm} --volts {volts}"
+}
+
+const good_check = check_with()
+const weak_check = check_with(volts: "200")
+
+// The design that the sample's search finds.
+const best_check = check_with(
+  ceramic_mm: "0.25",
+  shim: "glass-epoxy",
+  shim_mm: "0.3",
+  length_mm: "46.5",
+  volts: "240",
+)
 
 fn with_tool(scene: fn()) {
   scenarios.run(
@@ -24,17 +48,17 @@ fn refused(message: Str) -> CommandResult {
 test "check prints the report of a design that passes" with scenarios {
   with_tool(() => {
     expect run_command(good_check) == CommandResult { stdout: check_report }
-    expect run_command(good_check.replace("job", "-"), input: sample_text).stdout == check_report
+    expect run_command(check_with(job: "-"), input: sample_text).stdout == check_report
   })
 }
 
 test "check names each limit that a design misses, and exits with 1" with scenarios {
   with_tool(() => {
-    weak = run_command("check job {laminate} --length-mm 60 --volts 100")
+    weak = run_command(check_with(length_mm: "60", volts: "100"))
     expect weak.exit_code == 1
     expect weak.stdout.starts_with("FAIL: dot height, holding force, lowered dot, stack depth.\n")
 
-    strong = run_command("check job {laminate} --length-mm 52 --volts 350")
+    strong = run_command(check_with(volts: "350"))
     expect strong.exit_code == 1
     expect strong.stdout.starts_with("FAIL: ceramic strain, voltage.\n")
   })
@@ -43,8 +67,8 @@ test "check names each limit that a design misses, and exits with 1" with scenar
 // With a soft upper ceramic on a stiff lower one, this design is strained to 614.85 microstrain.
 test "check fails a design that's overstrained when its two ceramics differ" with scenarios {
   with_tool(() => {
-    thin = "--ceramic PZT-5H --ceramic-mm 0.25 --shim glass-epoxy --shim-mm 0.2"
-    checked = run_command("check job {thin} --length-mm 44.5 --volts 260")
+    thin = check_with(ceramic_mm: "0.25", shim: "glass-epoxy", length_mm: "44.5", volts: "260")
+    checked = run_command(thin)
     expect checked.stdout.lines()[0] == "FAIL: ceramic strain."
     expect checked.stdout.contains("ceramic strain   614.9")
   })
@@ -53,9 +77,9 @@ test "check fails a design that's overstrained when its two ceramics differ" wit
 // 240 V and 9% more, across 0.24 mm, is 1090 V/mm.
 test "check passes a field that the supply's tolerance puts exactly on its limit" with scenarios {
   with_tool(() => {
-    loose = sample_text.replace(`"tolerance_percent": 3`, `"tolerance_percent": 9`)
-    write_file("job", loose.replace("1500", "1090"))
-    checked = run_command(good_check.replace("0.3", "0.25").replace("280", "240"))
+    loose = [("supply.tolerance_percent", "9"), ("ceramics[1].max_field_v_per_mm", "1090")]
+    write_file("job", with_fields(sample_text, loose))
+    checked = run_command(check_with(ceramic_mm: "0.25", volts: "240"))
     expect checked.stdout.contains("1090.0  at most 1090 V/mm         ok")
   })
 }
@@ -85,7 +109,7 @@ test "a stack passes on its limits, and fails a micrometre past them" with scena
 test "a length or an overhang that's a micrometre past its limit is refused" with scenarios {
   with_tool(() => {
     write_file("job", light_touch_job)
-    expect run_command("check job {laminate} --length-mm 1.099 --volts 280")
+    expect run_command(check_with(length_mm: "1.099"))
       == refused("--length-mm must be at least 1.100 to clear the clamp")
     expect run_command("design job --overhang-mm 1.401")
       == refused("--overhang-mm must be at most 1.400 to clear the next pin")
@@ -94,24 +118,23 @@ test "a length or an overhang that's a micrometre past its limit is refused" wit
 
 test "check refuses a design that can't be built" with scenarios {
   with_tool(() => {
-    expect run_command(good_check.replace("PZT-5H", "brass"))
+    expect run_command(check_with(ceramic: "brass"))
       == refused("the stock has no ceramic named brass")
-    expect run_command(good_check.replace("brass", "gold"))
-      == refused("the stock has no shim named gold")
-    expect run_command(good_check.replace("0.3", "0.4"))
+    expect run_command(check_with(shim: "gold")) == refused("the stock has no shim named gold")
+    expect run_command(check_with(ceramic_mm: "0.4"))
       == refused("PZT-5H isn't stocked at 0.400 mm, only at 0.150, 0.200, 0.250, 0.300")
-    expect run_command(good_check.replace("0.2", "0.3"))
+    expect run_command(check_with(shim_mm: "0.3"))
       == refused("brass isn't stocked at 0.300 mm, only at 0.050, 0.100, 0.150, 0.200")
-    expect run_command(good_check.replace("52", "1"))
+    expect run_command(check_with(length_mm: "1"))
       == refused("--length-mm must be at least 1.100 to clear the clamp")
-    expect run_command(good_check.replace("280", "0")).exit_code == 2
+    expect run_command(check_with(volts: "0")).exit_code == 2
   })
 }
 
 test "a job that can't be read is refused" with scenarios {
   with_tool(() => {
-    expect run_command(good_check.replace("job", "lost")) == refused("lost: no such file or folder")
-    write_file("job", sample_text.replace("2.8", "0"))
+    expect run_command(check_with(job: "lost")) == refused("lost: no such file or folder")
+    write_file("job", with_field(sample_text, "cut.width_mm", "0"))
     expect run_command(good_check) == refused("job: line 47: cut.width_mm: must be 0.001 to 1000")
     write_file("job", [u8(0xff)])
     expect run_command(good_check) == refused("job: isn't UTF-8")
@@ -119,14 +142,13 @@ test "a job that can't be read is refused" with scenarios {
 }
 
 // With this step, the only length that fits is the best one, which keeps the search short.
-const one_length = sample_text.replace(`"length_step_mm": 0.5`, `"length_step_mm": 46.5`)
+const one_length = with_field(sample_text, "cut.length_step_mm", "46.5")
 
 test "design reports a design that check agrees with" with scenarios {
   with_tool(() => {
     expect run_command("design -", input: one_length) == CommandResult { stdout: design_report }
 
-    best = "--ceramic PZT-5H --ceramic-mm 0.25 --shim glass-epoxy --shim-mm 0.3"
-    checked = run_command("check job {best} --length-mm 46.5 --volts 240")
+    checked = run_command(best_check)
     expect design_report.cut('\n').1 == checked.stdout
   })
 }
@@ -141,7 +163,7 @@ test "design can aim for something else" with scenarios {
 
 test "design says what's in the way when nothing passes" with scenarios {
   with_tool(() => {
-    narrow = run_command("design -", input: one_length.replace("6.4", "6"))
+    narrow = run_command("design -", input: with_field(one_length, "cell.width_mm", "6"))
     expect narrow.exit_code == 1
     expect narrow.stdout.starts_with(
       "No design passes. This one comes nearest.\nFAIL: stack width.\n"
@@ -153,19 +175,18 @@ test "the nearest miss fits the depth, though a deeper design breaks fewer limit
   set_time_limit(120s)
   with_tool(() => {
     // With this step, 30 mm is the last length that fits, and the next is 45 mm.
-    shallow = sample_text.replace(`"max_depth_mm": 70`, `"max_depth_mm": 45`)
-    write_file("job", shallow.replace(`"length_step_mm": 0.5`, `"length_step_mm": 15`))
+    shallow = [("cell.max_depth_mm", "45"), ("cut.length_step_mm", "15")]
+    write_file("job", with_fields(sample_text, shallow))
     nearest = run_command("design job")
     expect nearest.exit_code == 1
     expect nearest.stdout.lines()[1] == "FAIL: ceramic strain, field."
     expect nearest.stdout.contains("Length   30.000 mm")
 
     for deeper in [
-      "--ceramic-mm 0.3 --shim glass-epoxy --shim-mm 0.1 --length-mm 43 --volts 290",
-      "--ceramic-mm 0.3 --shim glass-epoxy --shim-mm 0.2 --length-mm 45 --volts 280",
+      check_with(shim: "glass-epoxy", shim_mm: "0.1", length_mm: "43", volts: "290"),
+      check_with(shim: "glass-epoxy", shim_mm: "0.2", length_mm: "45", volts: "280"),
     ] {
-      expect run_command("check job --ceramic PZT-5H {deeper}").stdout.lines()[0]
-        == "FAIL: stack depth."
+      expect run_command(deeper).stdout.lines()[0] == "FAIL: stack depth."
     }
   })
 }
@@ -182,6 +203,11 @@ test "check prints the order after a passing design's report" with scenarios {
 // The longest piece, and ten lanes, fit the ceramic exactly. Two pieces fit the shim exactly.
 const tight_order: Str = embed "../test/orders/tight.json"
 
+// The tight order lists its ceramic both ways round. This changes the long side of each.
+fn with_ceramic_side(mm: Str) -> Text {
+  with_fields(tight_order, [("ceramics[0].width_mm", mm), ("ceramics[1].length_mm", mm)])
+}
+
 const tight_plan: Str = embed "../test/reports/plan_tight_order.out"
 
 test "check plans exact fits, and rounds the spares and a cell's cost up" with scenarios {
@@ -193,10 +219,14 @@ test "check plans exact fits, and rounds the spares and a cell's cost up" with s
 }
 
 test "check buys no sheets that are on hand, though they're listed in two entries" with scenarios {
-  twice = sample_order_text
-    .replace(`1900, "on_hand": 0`, `1900, "on_hand": 16`)
-    .replace(`124, "width_mm": 62`, `72, "width_mm": 72`)
-    .replace(`2650.5, "on_hand": 0`, `1900, "on_hand": 16`)
+  twice = with_fields(sample_order_text, [
+    ("ceramics[7].on_hand", "16"),
+    ("ceramics[8].length_mm", "72"),
+    ("ceramics[8].width_mm", "72"),
+    ("ceramics[8].price", "1900"),
+    ("ceramics[8].on_hand", "16"),
+  ])
+
   with_tool(() => {
     write_file("order", twice)
     output = run_command("{good_check} --order order").stdout
@@ -208,9 +238,9 @@ test "check buys no sheets that are on hand, though they're listed in two entrie
 test "check names each material that can't be cut, and prints no report" with scenarios {
   (ceramic, shim) = ("the ceramic (0.300 mm PZT-5H)", "the shim (0.200 mm brass)")
   (order, named) = each(
-    (tight_order.replace("67.7", "67.699"), "{ceramic}"),
-    (tight_order.replace("brass", "glass-epoxy"), "{shim}"),
-    (tight_order.replace("0.5", "50"), "{ceramic} or {shim}"),
+    (with_ceramic_side("67.699"), "{ceramic}"),
+    (with_field(tight_order, "shims[0].name", `"glass-epoxy"`), "{shim}"),
+    (with_field(tight_order, "edge_mm", "50"), "{ceramic} or {shim}"),
   )
 
   with_tool(() => {
@@ -221,20 +251,18 @@ test "check names each material that can't be cut, and prints no report" with sc
 
 test "check orders nothing for a design that fails, whether or not it can be cut" with scenarios {
   with_tool(() => {
-    weak_check = good_check.replace("280", "200")
     without = run_command(weak_check)
     expect without.exit_code == 1
     expect run_command("{weak_check} --order order") == without
-    write_file("order", tight_order.replace("67.7", "67.699"))
+    write_file("order", with_ceramic_side("67.699"))
     expect run_command("{weak_check} --order order") == without
   })
 }
 
 test "an order that can't be read is refused, even if the design fails" with scenarios {
   with_tool(() => {
-    weak_check = good_check.replace("280", "200")
     expect run_command("{weak_check} --order lost") == refused("lost: no such file or folder")
-    write_file("order", tight_order.replace("brass", "gold"))
+    write_file("order", with_field(tight_order, "shims[0].name", `"gold"`))
     expect run_command("{weak_check} --order order")
       == refused("order: shims[0]: the stock has no shim named gold")
     write_file("order", [u8(0xff)])
@@ -253,7 +281,7 @@ test "design orders nothing when no design passes, whatever the goal" with scena
   set_time_limit(120s)
   (least, without) = each(("", ""), (" --least cost", ""), (" --least volts", " --least volts"))
   with_tool(() => {
-    write_file("job", one_length.replace("6.4", "6"))
+    write_file("job", with_field(one_length, "cell.width_mm", "6"))
     nearest = run_command("design job{without}")
     expect nearest.exit_code == 1
     expect run_command("design job --order order{least}") == nearest
@@ -281,7 +309,7 @@ test "check judges and prices strips of the width that it's given" with scenario
 test "a shorter overhang fits a sheet that the job's own doesn't" with scenarios {
   with_tool(() => {
     write_file("job", small_job)
-    write_file("order", tight_order.replace("67.7", "67.3"))
+    write_file("order", with_ceramic_side("67.3"))
     expect run_command("{good_check} --overhang-mm 0.6 --order order")
       == CommandResult { stdout: shorter_report }
     expect run_command("{good_check} --order order")
@@ -330,10 +358,10 @@ test "a width or an overhang that leaves no place for a pin is refused" with sce
 test "an option doesn't excuse a mistake in the job's own figure" with scenarios {
   command = each("design job", good_check)
   job = each(
-    sample_text.replace(`"width_mm": 2.8,`, ""),
-    sample_text.replace(`"overhang_mm": 1,`, ""),
-    sample_text.replace("2.8", "1.899"),
-    sample_text.replace(`"overhang_mm": 1`, `"overhang_mm": 1.401`),
+    without_field(sample_text, "cut.width_mm"),
+    without_field(sample_text, "cut.overhang_mm"),
+    with_field(sample_text, "cut.width_mm", "1.899"),
+    with_field(sample_text, "cut.overhang_mm", "1.401"),
   )
 
   with_tool(() => {
@@ -359,24 +387,21 @@ const film_job: Str = embed "../test/jobs/film.json"
 const film_report: Str = embed "../test/reports/check_film.out"
 
 test "check fails a design whose dot only stays up between its tolerance cases" with scenarios {
-  film = "--ceramic film --ceramic-mm 0.015 --shim steel --shim-mm 0.035"
+  film = check_with(job: "-", ceramic: "film", ceramic_mm: "0.015", shim: "steel", shim_mm: "0.035")
   with_tool(() => {
-    expect run_command("check - {film} --length-mm 52 --volts 280", input: film_job)
-      == CommandResult { exit_code: 1, stdout: film_report }
+    expect run_command(film, input: film_job) == CommandResult { exit_code: 1, stdout: film_report }
   })
 }
 
 test "design passes over a dot that only stays up between its tolerance cases" with scenarios {
-  one_design = film_job
-    .replace(`"length_step_mm": 0.5`, `"length_step_mm": 52`)
-    .replace(`"step_volts": 10`, `"step_volts": 280`)
+  one_design = with_fields(film_job, [("cut.length_step_mm", "52"), ("supply.step_volts", "280")])
   with_tool(() => {
     expect run_command("design -", input: one_design) == CommandResult {
       exit_code: 1,
       stdout: "No design passes. This one comes nearest.\n{film_report}",
     }
 
-    finer = run_command("design -", input: one_design.replace("280", "20"))
+    finer = run_command("design -", input: with_field(one_design, "supply.step_volts", "20"))
     expect finer.exit_code == 0 and finer.stdout.contains("Drive    300 V")
   })
 }
@@ -386,23 +411,22 @@ const low_volts_report: Str = embed "../test/reports/check_low_volts.out"
 const brittle_shim_report: Str = embed "../test/reports/check_brittle_shim.out"
 
 test "a line that fails for every dot says so, though one row is the worst" with scenarios {
-  best = "--ceramic PZT-5H --ceramic-mm 0.25 --shim glass-epoxy --shim-mm 0.3"
   with_tool(() => {
-    expect run_command(good_check.replace("280", "200"))
-      == CommandResult { exit_code: 1, stdout: low_volts_report }
+    expect run_command(weak_check) == CommandResult { exit_code: 1, stdout: low_volts_report }
 
-    write_file("job", sample_text.replace("0.35", "0.67"))
-    expect run_command("check job {best} --length-mm 46.5 --volts 240")
-      == CommandResult { exit_code: 1, stdout: high_rest_report }
+    write_file("job", with_field(sample_text, "pin.rest_height_mm", "0.67"))
+    expect run_command(best_check) == CommandResult { exit_code: 1, stdout: high_rest_report }
   })
 }
 
 test "a failure names each dot that fails, and shows a shim that's overstrained" with scenarios {
-  job = sample_text
-    .replace("1200", "195")
-    .replace(`"width_tolerance_mm": 0.05`, `"width_tolerance_mm": 0`)
-    .replace(`"stop_tolerance_mm": 0.03`, `"stop_tolerance_mm": 0`)
-    .replace(`"min_holding_force_mn": 50`, `"min_holding_force_mn": 58.2`)
+  job = with_fields(sample_text, [
+    ("shims[0].max_microstrain", "195"),
+    ("cut.width_tolerance_mm", "0"),
+    ("pin.stop_tolerance_mm", "0"),
+    ("reading.min_holding_force_mn", "58.2"),
+  ])
+
   with_tool(() => {
     write_file("job", job)
     expect run_command(good_check) == CommandResult { exit_code: 1, stdout: brittle_shim_report }
@@ -414,16 +438,16 @@ const copper = "نحاس"
 test "a name is the same with a direction mark in the job, order or command" with scenarios {
   with_tool(() => {
     with_brass = run_command("{good_check} --order order").stdout
-    write_file("job", sample_text.replace("brass", `نحاس\u200f`))
+    write_file("job", with_field(sample_text, "shims[0].name", `"نحاس\u200f"`))
     write_file("order", sample_order_text.replace("brass", `\u061cنحاس`))
-    expect run_command("{good_check.replace("brass", "\u{200e}{copper}")} --order order")
+    expect run_command("{check_with(shim: "\u{200e}{copper}")} --order order")
       == CommandResult { stdout: with_brass.replace("brass", copper) }
   })
 }
 
 test "a name that's refused for a character that can't be seen says which" with scenarios {
   with_tool(() => {
-    write_file("job", sample_text.replace("brass", `\u202bنحاس`))
+    write_file("job", with_field(sample_text, "shims[0].name", `"\u202bنحاس"`))
     expect run_command("design job") == refused(
       "job: line 28: shims[0].name: can't be blank or hold control characters, but has U+202B"
     )
