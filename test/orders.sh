@@ -2,6 +2,7 @@
 # Runs the built program, $PROGRAM, on whole searches with an order. It starts in an empty folder.
 set -eu
 here=$(dirname "$0")
+. "$here/vary.sh"
 cp "$here"/jobs/* "$here"/orders/* "$here"/reports/* "$here"/../examples/* .
 
 "$PROGRAM" design small.json --order cheapest.json > out
@@ -26,7 +27,7 @@ echo "benders: no listed sheet fits any of the designs that pass" | diff - error
 tail -n 1 out | grep -qx "Total: 48029.00, or 1200.73 a cell"
 
 # The largest display takes 800 and 67 of them.
-sed 's/"cells": 40/"cells": 1000/; s/"spare_percent": 10/"spare_percent": 100/' order.json > large
+vary order.json large 's/"cells": 40/"cells": 1000/' 's/"spare_percent": 10/"spare_percent": 100/'
 "$PROGRAM" design library.json --order large > out
 grep -qx "  lanes 24001-32000: 1 x 51.500" out
 tail -n 1 out | grep -qx "Total: 2131120.00, or 2131.12 a cell"
