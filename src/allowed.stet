@@ -1,7 +1,8 @@
 // Lists the designs that the stock, the length step and the supply's settings allow.
 import ./design { Design, FreeLength }
-import ./job { Ceramic, Job, Length, Mm, Volts }
+import ./job { Ceramic, Job }
 import ./stack { extra_depth }
+import ./units { Length, Mm, Volts }
 
 // Whether a length is on the job's step, and keeps the pins clear of the clamp.
 pub spec fn is_allowed_length(job: Job, length: Mm) -> Bool {

@@ -1,11 +1,12 @@
 // Puts a design's four rows in a stack, and decides whether it passes.
 import ./design { Design, row_count }
-import ./job { Job, Mm }
+import ./job { Job }
 import ./limits { Dimension, Measure }
 import ./peaks { has_sound_peaks, is_sound_row, survey_throughout }
 import ./stack { Distance, Dot, Stack, Travel, max_travel }
 import ./survey { Extreme, RowSurvey, is_sound_at, survey_cases, travel_at, worse }
 import ./tolerance { Case, Point, case_count }
+import ./units { Mm }
 
 // The multiplication can round either way, so `ceil` alone could come out short.
 fn round_up(mm: F64) -> Distance {

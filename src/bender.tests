@@ -3,8 +3,8 @@
 // each contact by bisection.
 import ./design { Design, Row }
 import ./helpers { Notch, Workshop, between, sample_design, sample_job }
-import ./job { Mm }
 import ./tolerance { Case, Tolerances, case_count }
+import ./units { Mm }
 
 // In SI units, so that the model shares no conversion with the code.
 data Ply { bottom: F64, top: F64, modulus: F64, free: F64 }

@@ -1,7 +1,9 @@
 // A design as someone names it on the command line.
 import cli
 import ./design { Design }
-import ./job { InvalidInput, Job, Length, Volts }
+import ./input { InvalidInput }
+import ./job { Job }
+import ./units { Length, Volts }
 
 pub data Choice {
   ceramic: Text,       // a ceramic in the job's stock

@@ -3,8 +3,8 @@
 // A kerf is counted after every piece and every lane. The last one needs none, so each side of a
 // trimmed sheet counts as one kerf longer than it is.
 import ./design { Row, row_count }
-import ./job { Mm }
 import ./order { Entry, Order }
+import ./units { Mm }
 
 pub type Extent = Mm where it > 0
 pub type Count = Int where it > 0

@@ -1,5 +1,6 @@
 // The choices that make up a design.
-import ./job { Ceramic, Job, Length, Mm, Sheet, Volts }
+import ./job { Ceramic, Job, Sheet }
+import ./units { Length, Mm, Volts }
 
 // A row of two dots. Row 0 has dots 1 and 4, and is the nearest to the clamp.
 pub type Row = Int where 0 <= it < row_count

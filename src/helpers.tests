@@ -1,8 +1,10 @@
 // Helpers that several modules' tests share.
 import format
 import ./design { Design }
-import ./job { Ceramic, Cut, Finger, Glue, InvalidInput, Job, Mm, Pin, Reading, Sheet, parse_job }
+import ./input { InvalidInput }
+import ./job { Ceramic, Cut, Finger, Glue, Job, Pin, Reading, Sheet, parse_job }
 import ./order { Order, parse_order }
+import ./units { Mm }
 
 pub const sample_text: Str = embed "../examples/library.json"
 

@@ -1,21 +1,9 @@
 // The job file, which gives the stock, its tolerances and the limits that a design has to meet.
 import format
 import json { Json }
-import scan
+import ./input { InvalidInput, parse_strictly }
 import ./name { Name, without_direction_marks }
-
-// A whole number of micrometres, so that questions of fit have exact answers.
-pub type Mm = Decimal(3)
-
-// These ranges are far wider than any braille cell needs. They keep the arithmetic finite.
-pub type Length = Mm where 0.001 <= it <= 1000, "must be 0.001 to 1000"
-pub type Allowance = Mm where 0 <= it <= 1000, "must be 0 to 1000"
-pub type Offset = Mm where -1000 <= it <= 1000, "must be -1000 to 1000"
-pub type Volts = Int where 1 <= it <= 10_000
-pub type Percent = F64 where 0.0 <= it <= 99.0, "must be 0 to 99"
-pub type Force = F64 where 0.0 <= it <= 1e6, "must be 0 to 1000000"
-pub type Positive = F64 where 0.001 <= it <= 1e6, "must be 0.001 to 1000000"
-pub type D31 = F64 where 0.001 <= it <= 1e4, "must be 0.001 to 10000, without its minus sign"
+import ./units { Allowance, D31, Force, Length, Mm, Offset, Percent, Positive, Volts }
 
 pub type Thicknesses = List<Length> where it.size > 0, "can't be empty"
 
@@ -116,8 +104,6 @@ pub fn Job.min_length(self) -> Mm {
   @cut.length_tolerance_mm + @cell.clearance_mm + @pin.radius()
 }
 
-pub data InvalidInput { message: Text }
-
 pub fn Sheet.check_stocked(self, thickness: Length) {
   if @thicknesses_mm.has(thickness) { return }
   stocked = @thicknesses_mm.map(mm => "{mm}").join(", ")
@@ -138,15 +124,6 @@ pub fn Job.shim_named(self, given: Str) -> read Sheet {
   name = without_direction_marks(given)
   @shims.first_where(stocked => Str(stocked.name) == name)
     else fail InvalidInput { message: "the stock has no shim named {name}" }
-}
-
-// Reads JSON with no unknown fields, and says where any mistake is.
-pub fn parse_strictly<T: Json + Owned>(text: Str) -> T {
-  json.decode_strict<T>(text) catch e {
-    line = e.offset.map(offset => "line {scan.position(text, offset).line}: ") else ""
-    field = if e.path.is_empty() { "" } else { "{e.path}: " }
-    fail InvalidInput { message: "{line}{field}{e.reason}" }
-  }
 }
 
 pub fn parse_job(text: Str) -> Job { parse_strictly<Job>(text) }

@@ -1,8 +1,9 @@
 // What a design is judged on, and the limit that the job sets on each thing.
 import ./design { Design }
 import ./figure { Figure }
-import ./job { Job, Mm }
+import ./job { Job }
 import ./stack { Stack }
+import ./units { Mm }
 
 // A figure that has a limit, which every strip has to meet. Rise and drop have none of their own,
 // and count toward the stack's height.

@@ -4,7 +4,8 @@ import io
 import system
 import ./assessment { Assessment, assess }
 import ./choice { Choice }
-import ./job { InvalidInput, Job, parse_job }
+import ./input { InvalidInput }
+import ./job { Job, parse_job }
 import ./order { Order, parse_order }
 import ./quote { Material, Quote, cheapest_purchase, quote_for }
 import ./ranking { Goal }

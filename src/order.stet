@@ -1,7 +1,9 @@
 // The order file, which gives the display's size, what sawing wastes and the sheets that are sold.
 import json { Json }
-import ./job { InvalidInput, Job, Length, Mm, parse_strictly }
+import ./input { InvalidInput, parse_strictly }
+import ./job { Job }
 import ./name { Name }
+import ./units { Length, Mm }
 
 pub type Money = Decimal(2)
 

@@ -1,8 +1,9 @@
 import ./design { row_count }
 import ./hard_workshops { hard_workshops, twin_rise }
 import ./helpers { Notch, Slack, Workshop, between, is_close, sample_job }
-import ./job { Glue, Mm, Sheet }
+import ./job { Glue, Sheet }
 import ./tolerance { Factor, Specimen, factor_count }
+import ./units { Mm }
 
 // Each kind of job has figures that are worst in a tolerance case. The survey has to find those
 // exactly, since no climb is needed.

@@ -1,9 +1,10 @@
 // Chooses the sheets to buy for a display, and adds up what they cost.
 import ./cutting { Count, Pieces, Plan, can_yield, plan_cuts }
 import ./design { Design }
-import ./job { Job, Length, Mm }
+import ./job { Job }
 import ./name { Name }
 import ./order { Entry, Money, Order }
+import ./units { Length, Mm }
 
 pub table Material | label: Str | pieces_per_strip: Count {
   ceramic          | "Ceramic"  | 2

@@ -1,6 +1,6 @@
 import ./helpers { Notch, passing_design, sample_job, sample_order }
-import ./job { Mm }
 import ./order { Cells, SparePercent }
+import ./units { Mm }
 
 test "the spares are the fewest that make up their percentage" (cells: Cells, spare: SparePercent) {
   strips = strips_needed(Order { ..sample_order(), cells, spare_percent: spare })

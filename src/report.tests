@@ -1,8 +1,8 @@
 import ./assessment { assess_cases }
 import ./bender { Behavior, solve }
 import ./helpers { Notch, passing_design, sample_design, sample_job }
-import ./job { Mm }
 import ./tolerance { Case, factor_count }
+import ./units { Mm }
 
 test "a figure that just misses its limit isn't rounded onto it" {
   expect figure(:holding_force, 49.99) == "49.9"

@@ -10,11 +10,12 @@ import ./allowed {
 }
 import ./assessment { Assessment, assess, assess_cases }
 import ./design { Design, FreeLength }
-import ./job { Job, Volts }
+import ./job { Job }
 import ./order { Money, Order }
 import ./ranking { Aim, Goal, Rank, costs, price_of, rank }
 import ./screening { Screen, has_price, is_no_better }
 import ./tolerance { all_cases }
+import ./units { Volts }
 
 // A laminate at one length. Its price is the same at any voltage, so it's worked out just once.
 data Candidate { design: Design, price: Money? }

@@ -1,9 +1,10 @@
 // Compares the search with a model that assesses every design in full, and then applies the rules
 // in NOTES.md one after another.
 import ./helpers { Notch, between, is_close, passing_design, sample_job_varying }
-import ./job { Mm, Sheet }
+import ./job { Sheet }
 import ./order { Entry }
 import ./quote { quote_for }
+import ./units { Mm }
 
 // Small enough to assess every design. That's quicker without the tolerances that matter least.
 fn small_job() -> Job {

@@ -3,7 +3,8 @@
 // Each column of dots has a pile of four strips, which stick out from one clamp. Each strip is a
 // dot pitch longer than the one above it, so that its pin can rise in front of their tips.
 import ./design { Design, Row, row_count }
-import ./job { Job, Length, Mm }
+import ./job { Job }
+import ./units { Length, Mm }
 
 pub type Column = left | right
 

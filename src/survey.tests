@@ -1,7 +1,8 @@
 import ./helpers { Workshop, is_close }
-import ./job { Mm, Sheet }
+import ./job { Sheet }
 import ./laminate { Beam, Layer, Load }
 import ./tolerance { all_cases }
+import ./units { Mm }
 
 fn ends(middle: Mm, tolerance: Mm) -> [F64; 2] {
   [F64(middle - tolerance), F64(middle + tolerance)]

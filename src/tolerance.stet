@@ -1,6 +1,7 @@
 // The ways in which a strip, as built, can differ from its drawing.
 import ./design { Design, Row }
-import ./job { Job, Mm, Percent }
+import ./job { Job }
+import ./units { Mm, Percent }
 
 // The two ceramics are separate pieces, so they vary apart. One d31 does for both, since only one
 // of them is driven at a time.

@@ -1,6 +1,8 @@
 // Another width or overhang to try, in place of the job's.
 import cli
-import ./job { Allowance, Cut, InvalidInput, Job, Length, Mm }
+import ./input { InvalidInput }
+import ./job { Cut, Job }
+import ./units { Allowance, Length, Mm }
 
 pub data Trial {
   width_mm: Length?,        // the strips' width, in place of the job's cut.width_mm
