@@ -1,7 +1,7 @@
 import ./bender { solve }
 import ./hard_workshops { hidden_peak }
 import ./helpers { first_design, passing_design, sample_design, sample_job, sample_job_varying }
-import ./job { Glue, Sheet }
+import ./job { Glue, Material }
 import ./tolerance { Factor, Tolerances }
 
 fn failures(assessment: Assessment) -> List<Text> {
@@ -92,7 +92,7 @@ test "a strip that's far too limp for its pin fails, and its sag doesn't overflo
   var job = sample_job()
   job.pin.drag_mn = 1e6
   job.glue = Glue { thickness_mm: 0, thickness_tolerance_mm: 0, modulus_gpa: 3.0 }
-  film = Sheet { ..job.shims[0], thickness_tolerance_mm: 0, modulus_gpa: 0.001 }
+  film = Material { ..job.shims[0], thickness_tolerance_mm: 0, modulus_gpa: 0.001 }
   job.shims[0] = film
   job.ceramics[1].sheet.value = film
 
@@ -132,7 +132,7 @@ test "a shim fails at its highest peak of strain, though a lower one is within i
 fn loose_shim_job() -> Job {
   var job = sample_job_varying([])
   job.ceramics = [job.ceramics[1]]
-  job.shims = [Sheet { ..job.shims[1], thicknesses_mm: [0.3], thickness_tolerance_mm: 0.15 }]
+  job.shims = [Material { ..job.shims[1], thicknesses_mm: [0.3], thickness_tolerance_mm: 0.15 }]
   job
 }
 

@@ -3,7 +3,7 @@
 // A kerf is counted after every piece and every lane. The last one needs none, so each side of a
 // trimmed sheet counts as one kerf longer than it is.
 import ./design { Row, row_count }
-import ./order { Entry, Order }
+import ./order { Order, SheetEntry }
 import ./units { Mm }
 
 pub type Extent = Mm where it > 0
@@ -106,7 +106,7 @@ fn with_length(runs: [Run], row: Row, pieces: Pieces, kerf: Mm, room: Int) -> Li
 // The lanes are numbered through all the runs, and fill the sheets in that order.
 pub type Plan {
   pub readonly order: read Order,
-  pub readonly entry: read Entry,
+  pub readonly entry: read SheetEntry,
   pub readonly pieces: Pieces,
   pub readonly direction: Direction,
   pub readonly runs: List<Run>,
@@ -129,13 +129,13 @@ spec fn Plan.room(self, is_lengthwise: Bool) -> Int {
 }
 
 // Whether the longest piece lies within the trimmed sheet, one way or the other.
-pub spec fn can_yield(order: Order, entry: Entry, pieces: Pieces) -> Bool {
+pub spec fn can_yield(order: Order, entry: SheetEntry, pieces: Pieces) -> Bool {
   (length, width) = (entry.length_mm - order.edge_mm * 2, entry.width_mm - order.edge_mm * 2)
   (pieces.lengths[3] <= length and pieces.width <= width)
     or (pieces.lengths[3] <= width and pieces.width <= length)
 }
 
-fn plan_in(direction: Direction, order: Order, entry: Entry, pieces: Pieces) -> Plan? {
+fn plan_in(direction: Direction, order: Order, entry: SheetEntry, pieces: Pieces) -> Plan? {
   from order, entry
 
   (lane_side, other_side) = match direction {
@@ -162,7 +162,7 @@ fn plan_in(direction: Direction, order: Order, entry: Entry, pieces: Pieces) -> 
 }
 
 // Takes the direction that needs fewer sheets. Returns none if the longest piece fits neither way.
-pub fn plan_cuts(order: Order, entry: Entry, pieces: Pieces) -> Plan? {
+pub fn plan_cuts(order: Order, entry: SheetEntry, pieces: Pieces) -> Plan? {
   from order, entry
 
   claim (result is not none) == can_yield(order, entry, pieces)

@@ -2,7 +2,7 @@
 import ./helpers { Notch }
 
 fn order_of(kerf_mm: Mm, edge_mm: Mm, length_mm: Mm, width_mm: Mm) -> Order {
-  entry = Entry { name: "drawn", thickness_mm: 1, length_mm, width_mm, price: 1, on_hand: 0 }
+  entry = SheetEntry { name: "drawn", thickness_mm: 1, length_mm, width_mm, price: 1, on_hand: 0 }
   Order { cells: 1, spare_percent: 0, kerf_mm, edge_mm, ceramics: [entry], shims: [] }
 }
 

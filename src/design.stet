@@ -1,5 +1,5 @@
 // The choices that make up a design.
-import ./job { Ceramic, Job, Sheet }
+import ./job { Ceramic, Job, Material }
 import ./units { Length, Mm, Volts }
 
 // A row of two dots. Row 0 has dots 1 and 4, and is the nearest to the clamp.
@@ -14,7 +14,7 @@ pub type FreeLength = Mm where 0.001 <= it <= 2000
 pub data Design {
   ceramic: read Ceramic,
   ceramic_mm: Length,
-  shim: read Sheet,
+  shim: read Material,
   shim_mm: Length,
   length_mm: FreeLength,  // from the clamp to the pin, on the shortest strips
   volts: Volts,

@@ -2,7 +2,7 @@
 import format
 import ./design { Design }
 import ./input { InvalidInput }
-import ./job { Ceramic, Cut, Finger, Glue, Job, Pin, Reading, Sheet, parse_job }
+import ./job { Ceramic, Cut, Finger, Glue, Job, Material, Pin, Reading, parse_job }
 import ./order { Order, parse_order }
 import ./units { Mm }
 
@@ -130,8 +130,8 @@ pub data Workshop {
   slack: Slack,
 }
 
-fn sheet(thickness: Mm, slack: Notch, modulus_gpa: F64, modulus_slack: Notch) -> Sheet {
-  Sheet {
+fn material(thickness: Mm, slack: Notch, modulus_gpa: F64, modulus_slack: Notch) -> Material {
+  Material {
     name: "drawn",
     thicknesses_mm: [thickness],
     thickness_tolerance_mm: Mm.units(thickness.units * slack * 9 / 200),
@@ -146,7 +146,7 @@ pub fn Workshop.job(self) -> Job {
   job.ceramics = [
     Ceramic {
       sheet: format.Flat(
-        sheet(
+        material(
           Mm.units(100 + 20 * @ceramic),
           @slack.ceramic,
           between(30.0, 130.0, @ceramic_modulus),
@@ -161,7 +161,7 @@ pub fn Workshop.job(self) -> Job {
 
   // From rubber to steel.
   shim_gpa = scaled(0.01, 210.0, @shim_modulus)
-  job.shims = [sheet(Mm.units(20 + 25 * @shim), @slack.shim, shim_gpa, @slack.shim_modulus)]
+  job.shims = [material(Mm.units(20 + 25 * @shim), @slack.shim, shim_gpa, @slack.shim_modulus)]
   job.glue = Glue {
     thickness_mm: Mm.units(3 * @glue),
     thickness_tolerance_mm: Mm.units(3 * @glue * @slack.glue / 20),

@@ -8,7 +8,7 @@ import ./units { Allowance, D31, Force, Length, Mm, Offset, Percent, Positive, V
 pub type Thicknesses = List<Length> where it.size > 0, "can't be empty"
 
 // A material that's stocked in several thicknesses.
-pub data Sheet {
+pub data Material {
   name: Name,
   thicknesses_mm: Thicknesses,
   thickness_tolerance_mm: Allowance,
@@ -20,7 +20,7 @@ pub data Sheet {
     "thickness_tolerance_mm must be less than every thickness"
 
 pub data Ceramic {
-  sheet: format.Flat<Sheet>,
+  sheet: format.Flat<Material>,
   d31_pm_per_v: D31,
   d31_tolerance_percent: Percent,
   max_field_v_per_mm: Positive,
@@ -74,7 +74,7 @@ pub data Cell {
 
 pub data Job {
   ceramics: List<Ceramic>,
-  shims: List<Sheet>,
+  shims: List<Material>,
   glue: Glue,
   supply: Supply,
   cut: Cut,
@@ -104,7 +104,7 @@ pub fn Job.min_length(self) -> Mm {
   @cut.length_tolerance_mm + @cell.clearance_mm + @pin.radius()
 }
 
-pub fn Sheet.check_stocked(self, thickness: Length) {
+pub fn Material.check_stocked(self, thickness: Length) {
   if @thicknesses_mm.has(thickness) { return }
   stocked = @thicknesses_mm.map(mm => "{mm}").join(", ")
   fail InvalidInput { message: "{@name} isn't stocked at {thickness} mm, only at {stocked}" }
@@ -118,7 +118,7 @@ pub fn Job.ceramic_named(self, given: Str) -> read Ceramic {
     else fail InvalidInput { message: "the stock has no ceramic named {name}" }
 }
 
-pub fn Job.shim_named(self, given: Str) -> read Sheet {
+pub fn Job.shim_named(self, given: Str) -> read Material {
   from self
 
   name = without_direction_marks(given)

@@ -7,7 +7,7 @@ import ./choice { Choice }
 import ./input { InvalidInput }
 import ./job { Job, parse_job }
 import ./order { Order, parse_order }
-import ./quote { Material, Quote, cheapest_purchase, quote_for }
+import ./quote { Kind, Quote, cheapest_purchase, quote_for }
 import ./ranking { Goal }
 import ./report
 import ./search { assess_best }
@@ -64,8 +64,8 @@ fn sheets_to_order(assessment: Assessment, order: Order?) -> Quote? {
   (job, design, given) = (assessment.job, assessment.design, try order)
   if quote_for(job, given, design) is some(quote) { return quote }
 
-  uncut = Material.all.filter(material => cheapest_purchase(job, given, design, material) is none)
-  names = uncut.map(material => "the {material.name} ({report.stock(design, material)})")
+  uncut = Kind.all.filter(kind => cheapest_purchase(job, given, design, kind) is none)
+  names = uncut.map(kind => "the {kind.name} ({report.stock(design, kind)})")
   fail InvalidInput { message: "no listed sheet fits {names.join(" or ")}" }
 }
 

@@ -14,8 +14,9 @@ pub type Side = Mm where 0.001 <= it <= 3000, "must be 0.001 to 3000"
 pub type Price = Money where 0 <= it <= 1_000_000, "must be 0 to 1000000"
 pub type OnHand = Int where 0 <= it <= 100_000, "must be 0 to 100000"
 
-// A size of sheet that can be bought, in one of the job's materials and thicknesses.
-pub data Entry {
+// A size of sheet that can be bought, in one of the job's materials and thicknesses. Several
+// entries may list the same sheet.
+pub data SheetEntry {
   name: Name,
   thickness_mm: Length,
   length_mm: Side,
@@ -29,8 +30,8 @@ pub data Order {
   spare_percent: SparePercent,
   kerf_mm: Waste,  // what the saw takes between two pieces or two lanes
   edge_mm: Waste,  // trimmed from each of a sheet's four sides
-  ceramics: List<Entry>,
-  shims: List<Entry>,
+  ceramics: List<SheetEntry>,
+  shims: List<SheetEntry>,
 }
 
 Order is Json

@@ -1,7 +1,7 @@
 import ./design { row_count }
 import ./hard_workshops { hard_workshops, twin_rise }
 import ./helpers { Notch, Slack, Workshop, between, is_close, sample_job }
-import ./job { Glue, Sheet }
+import ./job { Glue, Material }
 import ./tolerance { Factor, Specimen, factor_count }
 import ./units { Mm }
 
@@ -145,14 +145,14 @@ data Film {
 
 fn Film.job(self) -> Job {
   var job = @workshop.job()
-  job.ceramics[0].sheet.value = Sheet {
+  job.ceramics[0].sheet.value = Material {
     ..job.ceramics[0].sheet.value,
     thicknesses_mm: [Mm.units(15 + @film)],
     thickness_tolerance_mm: Mm.units(@workshop.slack.ceramic / 2),
     modulus_gpa: between(2.0, 6.0, @film_modulus),
   }
 
-  job.shims[0] = Sheet {
+  job.shims[0] = Material {
     ..job.shims[0],
     thicknesses_mm: [Mm.units(35 + 2 * @shim)],
     thickness_tolerance_mm: Mm.units(30 + 2 * @shim - @workshop.slack.shim),

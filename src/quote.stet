@@ -3,16 +3,16 @@ import ./cutting { Count, Pieces, Plan, can_yield, plan_cuts }
 import ./design { Design }
 import ./job { Job }
 import ./name { Name }
-import ./order { Entry, Money, Order }
+import ./order { Money, Order, SheetEntry }
 import ./units { Length, Mm }
 
-pub table Material | label: Str | pieces_per_strip: Count {
-  ceramic          | "Ceramic"  | 2
-  shim             | "Shim"     | 1
+pub table Kind | label: Str | pieces_per_strip: Count {
+  ceramic      | "Ceramic"  | 2
+  shim         | "Shim"     | 1
 }
 
 // The name and thickness of what a design uses.
-pub fn Material.stock(self, design: Design) -> (read Name, Length) {
+pub fn Kind.stock(self, design: Design) -> (read Name, Length) {
   from design
 
   match self {
@@ -21,7 +21,7 @@ pub fn Material.stock(self, design: Design) -> (read Name, Length) {
   }
 }
 
-fn Material.entries(self, order: Order) -> [Entry] {
+fn Kind.entries(self, order: Order) -> [SheetEntry] {
   from order
 
   match self {
@@ -37,8 +37,8 @@ pub fn strips_needed(order: Order) -> Count {
   (2 * order.cells * (100 + order.spare_percent)).ceil_div(100)
 }
 
-fn pieces_needed(job: Job, order: Order, design: Design, material: Material) -> Pieces {
-  claim are_needed(result, job, order, design, if material is :ceramic { 2 } else { 1 })
+fn pieces_needed(job: Job, order: Order, design: Design, kind: Kind) -> Pieces {
+  claim are_needed(result, job, order, design, if kind is :ceramic { 2 } else { 1 })
 
   slack = job.cut.length_tolerance_mm
   Pieces {
@@ -49,7 +49,7 @@ fn pieces_needed(job: Job, order: Order, design: Design, material: Material) -> 
       design.cut_length(job, 3) + slack,
     ],
     width: job.cut.width_mm + job.cut.width_tolerance_mm,
-    count: strips_needed(order) * material.pieces_per_strip,
+    count: strips_needed(order) * kind.pieces_per_strip,
   }
 }
 
@@ -69,25 +69,25 @@ spec fn due(plan: Plan, on_hand: Int) -> Int {
   if plan.sheets <= on_hand { 0 } else { plan.entry.price.units * (plan.sheets - on_hand) }
 }
 
-spec fn is_of(entry: Entry, name: Name, thickness: Length) -> Bool {
+spec fn is_of(entry: SheetEntry, name: Name, thickness: Length) -> Bool {
   entry.name == name and entry.thickness_mm == thickness
 }
 
-spec fn is_same_sheet(one: Entry, other: Entry) -> Bool {
+spec fn is_same_sheet(one: SheetEntry, other: SheetEntry) -> Bool {
   is_of(one, other.name, other.thickness_mm)
     and ((one.length_mm == other.length_mm and one.width_mm == other.width_mm)
       or (one.length_mm == other.width_mm and one.width_mm == other.length_mm))
 }
 
-// How many of a sheet the workshop has, in all the entries that list it.
-spec fn owned(entries: [Entry], sheet: Entry) -> Int {
-  entries.sum(entry => if is_same_sheet(entry, sheet) { entry.on_hand } else { 0 })
+// How many of an entry's sheet the workshop has, in all the entries that list it.
+spec fn owned(entries: [SheetEntry], like: SheetEntry) -> Int {
+  entries.sum(entry => if is_same_sheet(entry, like) { entry.on_hand } else { 0 })
 }
 
 // Whether some listed sheet of this stock can yield the pieces.
 spec fn is_sold(
   order: Order,
-  entries: [Entry],
+  entries: [SheetEntry],
   name: Name,
   thickness: Length,
   pieces: Pieces,
@@ -98,41 +98,51 @@ spec fn is_sold(
 }
 
 // Whether a purchase is of a listed sheet of this stock, and counts all of that sheet on hand.
-spec fn is_offered(purchase: Purchase, entries: [Entry], name: Name, thickness: Length) -> Bool {
+spec fn is_offered(
+  purchase: Purchase,
+  entries: [SheetEntry],
+  name: Name,
+  thickness: Length,
+) -> Bool {
   entries.has(purchase.plan.entry)
     and is_of(purchase.plan.entry, name, thickness)
     and purchase.on_hand == owned(entries, purchase.plan.entry)
 }
 
 // Whether it's also one that no other such sheet would cost less than.
-spec fn is_best_buy(purchase: Purchase, entries: [Entry], name: Name, thickness: Length) -> Bool {
+spec fn is_best_buy(
+  purchase: Purchase,
+  entries: [SheetEntry],
+  name: Name,
+  thickness: Length,
+) -> Bool {
   is_offered(purchase, entries, name, thickness) and every entry in entries {
     if is_of(entry, name, thickness) { is_no_dearer(purchase, entry, owned(entries, entry)) }
   }
 }
 
-spec fn is_no_dearer(purchase: Purchase, entry: Entry, on_hand: Int) -> Bool {
+spec fn is_no_dearer(purchase: Purchase, entry: SheetEntry, on_hand: Int) -> Bool {
   if plan_cuts(purchase.plan.order, entry, purchase.plan.pieces) returns found {
     if found is some(other) { due(purchase.plan, purchase.on_hand) <= due(other, on_hand) }
   }
 }
 
 // A sheet's sides, which are the same whichever way round it's listed.
-fn sides(entry: Entry) -> (Mm, Mm) {
+fn sides(entry: SheetEntry) -> (Mm, Mm) {
   (max(entry.length_mm, entry.width_mm), min(entry.length_mm, entry.width_mm))
 }
 
 // How many sheets of this stock are on hand in each size. A size with none is left out.
-fn count_on_hand(entries: [Entry], name: Name, thickness: Length) -> Map<(Mm, Mm), Size> {
-  claim every sheet: Entry {
-    if is_of(sheet, name, thickness) { (result.get(sides(sheet)) else 0) == owned(entries, sheet) }
+fn count_on_hand(entries: [SheetEntry], name: Name, thickness: Length) -> Map<(Mm, Mm), Size> {
+  claim every like: SheetEntry {
+    if is_of(like, name, thickness) { (result.get(sides(like)) else 0) == owned(entries, like) }
   }
 
   var counts = Map<(Mm, Mm), Size>()
   for done, entry in entries {
-    invariant every sheet: Entry {
-      if is_of(sheet, name, thickness) {
-        (counts.get(sides(sheet)) else 0) == owned(entries[..done], sheet)
+    invariant every like: SheetEntry {
+      if is_of(like, name, thickness) {
+        (counts.get(sides(like)) else 0) == owned(entries[..done], like)
       }
     }
 
@@ -147,7 +157,7 @@ fn count_on_hand(entries: [Entry], name: Name, thickness: Length) -> Map<(Mm, Mm
 // The first of the cheapest, or none if no listed sheet fits.
 fn cheapest_of(
   order: Order,
-  entries: [Entry],
+  entries: [SheetEntry],
   name: Name,
   thickness: Length,
   pieces: Pieces,
@@ -191,17 +201,11 @@ fn cheapest_of(
   cheapest
 }
 
-pub fn cheapest_purchase(job: Job, order: Order, design: Design, material: Material) -> Purchase? {
+pub fn cheapest_purchase(job: Job, order: Order, design: Design, kind: Kind) -> Purchase? {
   from order
 
-  (name, thickness) = material.stock(design)
-  cheapest_of(
-    order,
-    material.entries(order),
-    name,
-    thickness,
-    pieces_needed(job, order, design, material),
-  )
+  (name, thickness) = kind.stock(design)
+  cheapest_of(order, kind.entries(order), name, thickness, pieces_needed(job, order, design, kind))
 }
 
 // The sheets for a whole display.

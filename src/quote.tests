@@ -10,18 +10,18 @@ test "the spares are the fewest that make up their percentage" (cells: Cells, sp
 
 test "a piece is allowed its tolerances, and a strip takes two of ceramic and one of shim" {
   job = sample_job()
-  (material, count) = each((Material.ceramic, 176), (Material.shim, 88))
-  expect pieces_needed(job, sample_order(), passing_design(job), material)
+  (kind, count) = each((Kind.ceramic, 176), (Kind.shim, 88))
+  expect pieces_needed(job, sample_order(), passing_design(job), kind)
     == Pieces { lengths: [59.2, 61.7, 64.2, 66.7], width: 2.85, count }
 }
 
 // The passing design takes 31 of these.
-fn square(price: Money, on_hand: Int) -> Entry {
-  Entry { name: "PZT-5H", thickness_mm: 0.3, length_mm: 72, width_mm: 72, price, on_hand }
+fn square(price: Money, on_hand: Int) -> SheetEntry {
+  SheetEntry { name: "PZT-5H", thickness_mm: 0.3, length_mm: 72, width_mm: 72, price, on_hand }
 }
 
 // Which of these entries the passing design's ceramic comes from, and what that costs.
-fn bought_from(ceramics: [Entry]) -> (Int, Money)? {
+fn bought_from(ceramics: [SheetEntry]) -> (Int, Money)? {
   (job, order) = (sample_job(), Order { ..sample_order(), ceramics })
   purchase = try cheapest_purchase(job, order, passing_design(job), :ceramic)
   (try ceramics.find(purchase.plan.entry), purchase.cost())
@@ -33,12 +33,12 @@ test "sheets on hand are free, and those left over earn nothing" {
 }
 
 // It takes as many of these, but each width is another sheet.
-fn wider(extra: Mm, price: Money, on_hand: Int) -> Entry {
-  Entry { ..square(price, on_hand), width_mm: Mm(72) + extra }
+fn wider(extra: Mm, price: Money, on_hand: Int) -> SheetEntry {
+  SheetEntry { ..square(price, on_hand), width_mm: Mm(72) + extra }
 }
 
 test "like entries share their sheets on hand, and each keeps its own price" {
-  turned = Entry { ..wider(0.001, 2, 10), length_mm: 72.001, width_mm: 72 }
+  turned = SheetEntry { ..wider(0.001, 2, 10), length_mm: 72.001, width_mm: 72 }
   expect bought_from([wider(0.001, 3, 20), turned]) == (1, Money(2))
   expect bought_from([wider(0.002, 3, 20), turned]) == (0, Money(33))
   expect bought_from([square(3, 100_000), square(2, 100_000)]) == (0, Money(0))
@@ -48,7 +48,7 @@ test "the entry that costs least in all is taken, though its sheets are dearer" 
   expect bought_from([square(10, 0), wider(0.001, 300, 30), wider(0.002, 10.01, 1)])
     == (1, Money(300))
 
-  large = Entry { ..square(300, 0), length_mm: 600, width_mm: 600 }
+  large = SheetEntry { ..square(300, 0), length_mm: 600, width_mm: 600 }
   expect bought_from([square(10, 0), large]) == (1, Money(300))
 }
 
@@ -59,9 +59,9 @@ test "the first listed wins a tie" {
 
 test "a free sheet is no use if it's too short, or of another material or thickness" {
   useless = each(
-    Entry { ..square(0, 0), length_mm: 68.699, width_mm: 68.699 },
-    Entry { ..square(0, 0), name: "PZT-5A" },
-    Entry { ..square(0, 0), thickness_mm: 0.25 },
+    SheetEntry { ..square(0, 0), length_mm: 68.699, width_mm: 68.699 },
+    SheetEntry { ..square(0, 0), name: "PZT-5A" },
+    SheetEntry { ..square(0, 0), thickness_mm: 0.25 },
   )
 
   expect bought_from([useless]) is none
@@ -77,7 +77,7 @@ test "a quote needs both materials, and adds them up" {
 }
 
 test "the dearest order is exact" {
-  narrow = Entry { ..square(999_999.99, 0), width_mm: Mm(4.85) }
+  narrow = SheetEntry { ..square(999_999.99, 0), width_mm: Mm(4.85) }
   job = sample_job()
   order = Order { ..sample_order(), cells: 1000, spare_percent: 100, ceramics: [narrow] }
   expect quote_for(job, order, passing_design(job))?.total() == Money(32_000_016_270)
@@ -88,9 +88,9 @@ type Few = Int where 0 <= it <= 2
 // There are few enough kinds that several listings are often of one sheet.
 data Listing { size: Few, is_turned: Bool, other_stock: Few?, price: Few, on_hand: Notch }
 
-fn Listing.entry(self) -> Entry {
+fn Listing.entry(self) -> SheetEntry {
   (long, short) = [(Mm(72), Mm(72)), (Mm(124), Mm(62)), (Mm(124), Mm(72))][@size]
-  Entry {
+  SheetEntry {
     name: if @other_stock == 1 { "PZT-5A" } else { "PZT-5H" },
     thickness_mm: if @other_stock == 2 { 0.25 } else { 0.3 },
     length_mm: if @is_turned { short } else { long },
@@ -109,7 +109,7 @@ test "a sheet costs what it would if all of its like were listed in its entry" (
       other.size == listing.size and (other.other_stock else 0) == (listing.other_stock else 0)
     })
 
-    alone = Entry { ..listing.entry(), on_hand: alike.sum(other => Int(other.on_hand)) }
+    alone = SheetEntry { ..listing.entry(), on_hand: alike.sum(other => Int(other.on_hand)) }
     if bought_from([alone]) is some((_, cost)) { offers.push((cost, at)) }
   }
 

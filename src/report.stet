@@ -5,7 +5,7 @@ import ./cutting { Run }
 import ./design { Design, Row, row_count }
 import ./job { Job }
 import ./limits { Dimension, Measure }
-import ./quote { Material, Purchase, Quote, strips_needed }
+import ./quote { Kind, Purchase, Quote, strips_needed }
 import ./stack { Dot }
 import ./survey { Extreme }
 import ./tolerance { Factor, Specimen, Tolerances, case_count }
@@ -196,8 +196,8 @@ pub fn describe(assessment: Assessment) -> Text {
   ].join("\n")
 }
 
-pub fn stock(design: Design, material: Material) -> Text {
-  (name, thickness) = material.stock(design)
+pub fn stock(design: Design, kind: Kind) -> Text {
+  (name, thickness) = kind.stock(design)
   "{thickness} mm {name}"
 }
 
@@ -212,10 +212,10 @@ fn lane_contents(job: Job, design: Design, run: Run) -> Text {
   lengths.join(", ")
 }
 
-fn cutting_plan(job: Job, design: Design, material: Material, purchase: Purchase) -> Text {
+fn cutting_plan(job: Job, design: Design, kind: Kind, purchase: Purchase) -> Text {
   plan = purchase.plan
   size = "{plan.entry.length_mm} x {plan.entry.width_mm} mm"
-  var text = "{material.label}: {stock(design, material)}, sheet {size}\n"
+  var text = "{kind.label}: {stock(design, kind)}, sheet {size}\n"
   text += "  sheets {plan.sheets}, lanes per sheet {plan.lanes_per_sheet}, {plan.direction.name}\n"
 
   var first = 1

@@ -1,8 +1,8 @@
 // Compares the search with a model that assesses every design in full, and then applies the rules
 // in NOTES.md one after another.
 import ./helpers { Notch, between, is_close, passing_design, sample_job_varying }
-import ./job { Sheet }
-import ./order { Entry }
+import ./job { Material }
+import ./order { SheetEntry }
 import ./quote { quote_for }
 import ./units { Mm }
 
@@ -220,10 +220,10 @@ fn brittle_job() -> Job {
   var job = easy_job()
   job.ceramics = [job.ceramics[1]]
   job.ceramics[0].sheet.value.thicknesses_mm = [0.15]
-  loose = Sheet { ..job.shims[1], thicknesses_mm: [0.3], thickness_tolerance_mm: 0.15 }
+  loose = Material { ..job.shims[1], thicknesses_mm: [0.3], thickness_tolerance_mm: 0.15 }
   job.shims = [
-    Sheet { ..loose, name: "brittle", max_microstrain: 228.0 },
-    Sheet { ..loose, name: "tough", thicknesses_mm: [0.29], thickness_tolerance_mm: 0.16 },
+    Material { ..loose, name: "brittle", max_microstrain: 228.0 },
+    Material { ..loose, name: "tough", thicknesses_mm: [0.29], thickness_tolerance_mm: 0.16 },
   ]
 
   job.supply.step_volts = 156
@@ -241,10 +241,10 @@ test "the search passes over a design that only fails between its tolerance case
 }
 
 // A large sheet of the material's first thickness.
-fn listed(sheet: Sheet, price: Money) -> Entry {
-  Entry {
-    name: sheet.name,
-    thickness_mm: sheet.thicknesses_mm[0],
+fn listed(material: Material, price: Money) -> SheetEntry {
+  SheetEntry {
+    name: material.name,
+    thickness_mm: material.thicknesses_mm[0],
     length_mm: 100,
     width_mm: 100,
     price,
@@ -252,7 +252,7 @@ fn listed(sheet: Sheet, price: Money) -> Entry {
   }
 }
 
-fn order_of(ceramics: [Entry], shims: [Entry]) -> Order {
+fn order_of(ceramics: [SheetEntry], shims: [SheetEntry]) -> Order {
   Order { cells: 10, spare_percent: 5, kerf_mm: 0.2, edge_mm: 1, ceramics, shims }
 }
 
@@ -268,7 +268,7 @@ test "a cheaper design isn't bought if it fails between its tolerance cases" {
 
 test "an order doesn't change which of two equal misses is the nearest" {
   var job = brittle_job()
-  job.shims[1] = Sheet { ..job.shims[0], name: "twin" }
+  job.shims[1] = Material { ..job.shims[0], name: "twin" }
   order = order_of([listed(job.ceramics[0].sheet.value, 1)], [listed(job.shims[1], 1)])
   expect best_design(job, Aim { goal: :cost, order }).shim.name == "twin"
   expect assess_best(job, :cost, order).design.shim.name == "brittle"
@@ -336,9 +336,9 @@ test "the search agrees with the model on any small job" (draw: Draw, goal: Goal
 // A sheet that's long enough for only some of a Draw's designs.
 data Offer { length: Notch, price: Pick, on_hand: Pick }
 
-fn Offer.entry(self, sheet: Sheet) -> Entry {
-  Entry {
-    ..listed(sheet, Money(2 - @price)),
+fn Offer.entry(self, material: Material) -> SheetEntry {
+  SheetEntry {
+    ..listed(material, Money(2 - @price)),
     length_mm: Mm(90 - 3 * @length),
     width_mm: 30,
     on_hand: 4 * @on_hand,

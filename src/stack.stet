@@ -92,7 +92,7 @@ fn place(job: Job, design: Design, dot: Dot, top: Mm, travel: Travel) -> Strip {
   cut = job.cut
   pin_centre = cut.clamp_mm + cut.length_tolerance_mm + design.reach(job, dot.row)
   tip = pin_centre + cut.overhang_mm + cut.length_tolerance_mm
-  side = if dot.column is :left { Mm(0) } else { lane_pitch(job) }
+  side = if dot.column is :left { Mm(0) } else { pile_pitch(job) }
   across = Span { from: side, to: side + cut.width_mm + cut.width_tolerance_mm }
   bottom = top + swept_height(job, design, travel)
   Strip {
@@ -107,7 +107,7 @@ fn place(job: Job, design: Design, dot: Dot, top: Mm, travel: Travel) -> Strip {
   }
 }
 
-fn lane_pitch(job: Job) -> Mm {
+fn pile_pitch(job: Job) -> Mm {
   job.cut.width_mm + job.cut.width_tolerance_mm + job.cell.clearance_mm
 }
 
@@ -145,7 +145,7 @@ pub fn Stack.new(job: Job, design: Design, travels: [Travel; row_count]) -> Stac
   strips = Dot.all.map(dot => place(job, design, dot, tops[dot.row], travels[dot.row]))
   longest = strips[Int(Dot.eight)]
   depth = max(longest.sweep.along.to, longest.pin.along.to)
-  Stack { strips, clearance: gap, depth, width: lane_pitch(job) * 2, height }
+  Stack { strips, clearance: gap, depth, width: pile_pitch(job) * 2, height }
 }
 
 pub spec fn Stack.has_size_for(
@@ -155,7 +155,7 @@ pub spec fn Stack.has_size_for(
   travels: [Travel; row_count],
 ) -> Bool {
   @depth == design.length_mm + extra_depth(job)
-    and @width == lane_pitch(job) * 2
+    and @width == pile_pitch(job) * 2
     and @height
       == job.cell.clearance_mm * 5
         + swept_height(job, design, travels[0])

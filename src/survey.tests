@@ -1,5 +1,5 @@
 import ./helpers { Workshop, is_close }
-import ./job { Sheet }
+import ./job { Material }
 import ./laminate { Beam, Layer, Load }
 import ./tolerance { all_cases }
 import ./units { Mm }
@@ -12,10 +12,10 @@ fn percent_ends(middle: F64, percent: F64) -> [F64; 2] {
   [middle * (1.0 - percent / 100.0), middle * (1.0 + percent / 100.0)]
 }
 
-// The pieces that a sheet can give, at the ends of its tolerances.
-fn pieces(sheet: Sheet, mm: Mm) -> List<Layer> {
-  moduli = percent_ends(sheet.modulus_gpa * 1e6, sheet.modulus_tolerance_percent)
-  ends(mm, sheet.thickness_tolerance_mm)
+// The pieces that a material can give, at the ends of its tolerances.
+fn pieces(material: Material, mm: Mm) -> List<Layer> {
+  moduli = percent_ends(material.modulus_gpa * 1e6, material.modulus_tolerance_percent)
+  ends(mm, material.thickness_tolerance_mm)
     .flat_map(thickness => moduli.map(modulus => Layer { thickness, modulus }))
 }
 
