@@ -1,6 +1,7 @@
 // Lists the designs that the stock, the length step and the supply's settings allow.
 import ./design { Design, FreeLength }
-import ./job { Ceramic, Job }
+import ./job { Job }
+import ./material { Ceramic }
 import ./stack { extra_depth }
 import ./units { Length, Mm, Volts }
 
@@ -38,7 +39,7 @@ pub fn lengths(job: Job) -> List<FreeLength> {
 
 pub spec fn is_stocked(job: Job, design: Design) -> Bool {
   (any ceramic in job.ceramics { identical(ceramic, design.ceramic) })
-    and design.ceramic.sheet.value.thicknesses_mm.has(design.ceramic_mm)
+    and design.ceramic.material().thicknesses_mm.has(design.ceramic_mm)
     and has_stocked_shim(job, design)
 }
 
@@ -96,9 +97,8 @@ pub fn laminates(job: Job, length_mm: FreeLength, volts: Volts) -> List<Design> 
   }
 
   job.ceramics.flat_map(
-    ceramic => ceramic.sheet.value.thicknesses_mm.flat_map(
-      ceramic_mm => with_each_shim(job, ceramic, ceramic_mm, length_mm, volts)
-    )
+    ceramic => ceramic.material().thicknesses_mm
+      .flat_map(ceramic_mm => with_each_shim(job, ceramic, ceramic_mm, length_mm, volts))
   )
 }
 

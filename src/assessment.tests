@@ -1,7 +1,8 @@
 import ./bender { solve }
 import ./hard_workshops { hidden_peak }
 import ./helpers { first_design, passing_design, sample_design, sample_job, sample_job_varying }
-import ./job { Glue, Material }
+import ./job { Glue }
+import ./material { Material }
 import ./tolerance { Factor, Tolerances }
 
 fn failures(assessment: Assessment) -> List<Text> {
@@ -22,7 +23,7 @@ test "each limit can fail a design by itself" {
   expect failures_after(_ => {}).is_empty()
   expect failures_after(job => job.finger.press_mn = 80.0) == ["dot_height"]
   expect failures_after(job => job.reading.min_holding_force_mn = 80.0) == ["holding_force"]
-  expect failures_after(job => job.ceramics[1].sheet.value.max_microstrain = 500.0)
+  expect failures_after(job => job.ceramics[1].material().max_microstrain = 500.0)
     == ["ceramic_strain"]
   expect failures_after(job => job.shims[0].max_microstrain = 100.0) == ["shim_strain"]
   expect failures_after(job => job.ceramics[1].max_field_v_per_mm = 990.0) == ["field"]
@@ -77,7 +78,7 @@ test "a voltage and a field pass on their limits and fail past them, at any tole
 test "a dot that can't be lowered fails, however well it's held up" {
   var job = sample_job()
   job.pin.rest_height_mm = 0.55
-  job.ceramics[1].sheet.value.max_microstrain = 2000.0
+  job.ceramics[1].material().max_microstrain = 2000.0
   expect failures(assess(job, passing_design(job))) == ["lowered_height"]
 }
 
@@ -94,7 +95,7 @@ test "a strip that's far too limp for its pin fails, and its sag doesn't overflo
   job.glue = Glue { thickness_mm: 0, thickness_tolerance_mm: 0, modulus_gpa: 3.0 }
   film = Material { ..job.shims[0], thickness_tolerance_mm: 0, modulus_gpa: 0.001 }
   job.shims[0] = film
-  job.ceramics[1].sheet.value = film
+  job.ceramics[1].material() = film
 
   design = Design { ..sample_design(job), ceramic_mm: 0.001, shim_mm: 0.001, length_mm: 1000 }
   assessment = assess(job, design)
@@ -118,7 +119,7 @@ test "a shim fails at its highest peak of strain, though a lower one is within i
   job.pin.rest_height_mm = 0.191
   job.pin.drag_mn = 0.31
   job.reading.min_holding_force_mn = 0.001
-  job.ceramics[0].sheet.value.max_microstrain = 1e6
+  job.ceramics[0].material().max_microstrain = 1e6
   job.ceramics[0].max_field_v_per_mm = 1e6
   job.cell.max_height_mm = 1000
   job.cell.width_mm = 10

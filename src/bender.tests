@@ -206,7 +206,7 @@ test "a sunken rest height, a heavy pin and a soft shim match the slow model" {
 
 test "a lopsided strip that's pressed flat sags lowest between its clamp and its pin" {
   var job = sample_job()
-  job.ceramics[1].sheet.value.thickness_tolerance_mm = 0.14
+  job.ceramics[1].material().thickness_tolerance_mm = 0.14
   job.shims[0].modulus_gpa = 1.0
   job.pin.rest_height_mm = 0.25
   job.pin.drag_mn = 0.0

@@ -19,7 +19,7 @@ pub Choice is cli.Cli { ceramic as "--ceramic NAME", shim as "--shim NAME" }
 pub fn Choice.design(self, job: Job) -> Design {
   ceramic = job.ceramic_named(@ceramic)
   shim = job.shim_named(@shim)
-  ceramic.sheet.value.check_stocked(@ceramic_mm)
+  ceramic.material().check_stocked(@ceramic_mm)
   shim.check_stocked(@shim_mm)
   if @length_mm < job.min_length() {
     fail InvalidInput {

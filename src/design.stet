@@ -1,5 +1,6 @@
 // The choices that make up a design.
-import ./job { Ceramic, Job, Material }
+import ./job { Job }
+import ./material { Ceramic, Material }
 import ./units { Length, Mm, Volts }
 
 // A row of two dots. Row 0 has dots 1 and 4, and is the nearest to the clamp.
@@ -32,6 +33,6 @@ pub fn Design.thickness(self, job: Job) -> Mm {
 }
 
 pub fn Design.thickness_tolerance(self, job: Job) -> Mm {
-  each_side = @ceramic.sheet.value.thickness_tolerance_mm + job.glue.thickness_tolerance_mm
+  each_side = @ceramic.material().thickness_tolerance_mm + job.glue.thickness_tolerance_mm
   each_side * 2 + @shim.thickness_tolerance_mm
 }

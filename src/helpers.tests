@@ -1,8 +1,8 @@
 // Helpers that several modules' tests share.
-import format
 import ./design { Design }
 import ./input { InvalidInput }
-import ./job { Ceramic, Cut, Finger, Glue, Job, Material, Pin, Reading, parse_job }
+import ./job { Cut, Finger, Glue, Job, Pin, Reading, parse_job }
+import ./material { Material }
 import ./order { Order, parse_order }
 import ./units { Mm }
 
@@ -67,12 +67,10 @@ pub fn sample_job_varying(kept: [Tolerance]) -> Job {
   for tolerance in Tolerance.all {
     if kept.has(tolerance) { continue }
     match tolerance {
-      :ceramic => for edit ceramic in job.ceramics {
-        ceramic.sheet.value.thickness_tolerance_mm = 0
-      }
+      :ceramic => for edit ceramic in job.ceramics { ceramic.material().thickness_tolerance_mm = 0 }
       :shim => for edit shim in job.shims { shim.thickness_tolerance_mm = 0 }
       :ceramic_modulus => for edit ceramic in job.ceramics {
-        ceramic.sheet.value.modulus_tolerance_percent = 0.0
+        ceramic.material().modulus_tolerance_percent = 0.0
       }
       :shim_modulus => for edit shim in job.shims { shim.modulus_tolerance_percent = 0.0 }
       :d31 => for edit ceramic in job.ceramics { ceramic.d31_tolerance_percent = 0.0 }
@@ -143,21 +141,17 @@ fn material(thickness: Mm, slack: Notch, modulus_gpa: F64, modulus_slack: Notch)
 
 pub fn Workshop.job(self) -> Job {
   var job = sample_job()
-  job.ceramics = [
-    Ceramic {
-      sheet: format.Flat(
-        material(
-          Mm.units(100 + 20 * @ceramic),
-          @slack.ceramic,
-          between(30.0, 130.0, @ceramic_modulus),
-          @slack.ceramic_modulus,
-        )
-      ),
-      d31_pm_per_v: between(600.0, 100.0, @d31),
-      d31_tolerance_percent: between(0.0, 50.0, @slack.d31),
-      max_field_v_per_mm: 1500.0,
-    },
-  ]
+  var ceramic = job.ceramics[0]
+  ceramic.material() = material(
+    Mm.units(100 + 20 * @ceramic),
+    @slack.ceramic,
+    between(30.0, 130.0, @ceramic_modulus),
+    @slack.ceramic_modulus,
+  )
+  ceramic.d31_pm_per_v = between(600.0, 100.0, @d31)
+  ceramic.d31_tolerance_percent = between(0.0, 50.0, @slack.d31)
+  ceramic.max_field_v_per_mm = 1500.0
+  job.ceramics = [ceramic]
 
   // From rubber to steel.
   shim_gpa = scaled(0.01, 210.0, @shim_modulus)
@@ -199,7 +193,7 @@ pub fn Workshop.job(self) -> Job {
 pub fn first_design(job: Job, length_mm: Mm, volts: Int) -> Design {
   Design {
     ceramic: job.ceramics[0],
-    ceramic_mm: job.ceramics[0].sheet.value.thicknesses_mm[0],
+    ceramic_mm: job.ceramics[0].material().thicknesses_mm[0],
     shim: job.shims[0],
     shim_mm: job.shims[0].thicknesses_mm[0],
     length_mm,

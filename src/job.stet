@@ -1,30 +1,9 @@
 // The job file, which gives the stock, its tolerances and the limits that a design has to meet.
-import format
 import json { Json }
 import ./input { InvalidInput, parse_strictly }
+import ./material { Ceramic, Material }
 import ./name { Name, without_direction_marks }
-import ./units { Allowance, D31, Force, Length, Mm, Offset, Percent, Positive, Volts }
-
-pub type Thicknesses = List<Length> where it.size > 0, "can't be empty"
-
-// A material that's stocked in several thicknesses.
-pub data Material {
-  name: Name,
-  thicknesses_mm: Thicknesses,
-  thickness_tolerance_mm: Allowance,
-  modulus_gpa: Positive,
-  modulus_tolerance_percent: Percent,
-  max_microstrain: Positive,
-}
-  where thicknesses_mm.all(thickness => thickness_tolerance_mm < thickness),
-    "thickness_tolerance_mm must be less than every thickness"
-
-pub data Ceramic {
-  sheet: format.Flat<Material>,
-  d31_pm_per_v: D31,
-  d31_tolerance_percent: Percent,
-  max_field_v_per_mm: Positive,
-}
+import ./units { Allowance, Force, Length, Mm, Offset, Percent, Positive, Volts }
 
 pub data Glue { thickness_mm: Allowance, thickness_tolerance_mm: Allowance, modulus_gpa: Positive }
   where thickness_tolerance_mm <= thickness_mm, "thickness_tolerance_mm can't exceed thickness_mm"
@@ -84,7 +63,7 @@ pub data Job {
   cell: Cell,
 }
   where ceramics.size > 0 and shims.size > 0, "the stock needs a ceramic and a shim",
-    are_distinct(ceramics.map(ceramic => ceramic.sheet.value.name)), "two ceramics share a name",
+    are_distinct(ceramics.map(ceramic => ceramic.material().name)), "two ceramics share a name",
     are_distinct(shims.map(shim => shim.name)), "two shims share a name",
     (cut.overhang_mm + cut.length_tolerance_mm + cell.clearance_mm) * 2 + pin.diameter_mm
       <= cell.dot_pitch_mm * 2,
@@ -104,17 +83,11 @@ pub fn Job.min_length(self) -> Mm {
   @cut.length_tolerance_mm + @cell.clearance_mm + @pin.radius()
 }
 
-pub fn Material.check_stocked(self, thickness: Length) {
-  if @thicknesses_mm.has(thickness) { return }
-  stocked = @thicknesses_mm.map(mm => "{mm}").join(", ")
-  fail InvalidInput { message: "{@name} isn't stocked at {thickness} mm, only at {stocked}" }
-}
-
 pub fn Job.ceramic_named(self, given: Str) -> read Ceramic {
   from self
 
   name = without_direction_marks(given)
-  @ceramics.first_where(stocked => Str(stocked.sheet.value.name) == name)
+  @ceramics.first_where(stocked => Str(stocked.material().name) == name)
     else fail InvalidInput { message: "the stock has no ceramic named {name}" }
 }
 

@@ -8,7 +8,7 @@ fn refusal_with(path: Str, value: Str) -> Text {
 
 test "the sample reads" {
   job = parse_job(sample_text)
-  expect job.ceramics[1].sheet.value.name == "PZT-5H" and job.ceramics[1].d31_pm_per_v == 320.0
+  expect job.ceramics[1].material().name == "PZT-5H" and job.ceramics[1].d31_pm_per_v == 320.0
   expect job.shims[1].thicknesses_mm == [0.1, 0.2, 0.3]
   expect refusal_with("shims[0].name", `"نحاس أصفر"`) == "accepted"
 }

@@ -24,7 +24,7 @@ pub fn Measure.limit(self, job: Job, design: Design) -> F64 {
     :dot_height => F64(job.reading.min_height_mm)
     :holding_force => job.reading.min_holding_force_mn
     :lowered_height => 0.0
-    :ceramic_strain => design.ceramic.sheet.value.max_microstrain
+    :ceramic_strain => design.ceramic.material().max_microstrain
     :shim_strain => design.shim.max_microstrain
     :field => design.ceramic.max_field_v_per_mm
     :volts => F64(job.supply.max_volts)

@@ -39,7 +39,7 @@ Order is Json
 pub fn parse_order(text: Str, job: Job) -> Order {
   order = parse_strictly<Order>(text)
   for index, entry in order.ceramics {
-    job.ceramic_named(Str(entry.name)).sheet.value.check_stocked(entry.thickness_mm) catch e {
+    job.ceramic_named(Str(entry.name)).material().check_stocked(entry.thickness_mm) catch e {
       fail InvalidInput { message: "ceramics[{index}]: {e.message}" }
     }
   }

@@ -1,7 +1,8 @@
 import ./design { row_count }
 import ./hard_workshops { hard_workshops, twin_rise }
 import ./helpers { Notch, Slack, Workshop, between, is_close, sample_job }
-import ./job { Glue, Material }
+import ./job { Glue }
+import ./material { Material }
 import ./tolerance { Factor, Specimen, factor_count }
 import ./units { Mm }
 
@@ -145,8 +146,8 @@ data Film {
 
 fn Film.job(self) -> Job {
   var job = @workshop.job()
-  job.ceramics[0].sheet.value = Material {
-    ..job.ceramics[0].sheet.value,
+  job.ceramics[0].material() = Material {
+    ..job.ceramics[0].material(),
     thicknesses_mm: [Mm.units(15 + @film)],
     thickness_tolerance_mm: Mm.units(@workshop.slack.ceramic / 2),
     modulus_gpa: between(2.0, 6.0, @film_modulus),

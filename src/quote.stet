@@ -16,7 +16,7 @@ pub fn Kind.stock(self, design: Design) -> (read Name, Length) {
   from design
 
   match self {
-    :ceramic => (design.ceramic.sheet.value.name, design.ceramic_mm)
+    :ceramic => (design.ceramic.material().name, design.ceramic_mm)
     :shim => (design.shim.name, design.shim_mm)
   }
 }
@@ -228,7 +228,7 @@ pub spec fn Quote.is_for(self, job: Job, design: Design) -> Bool {
   @shim.plan.order == order
     and are_needed(@ceramic.plan.pieces, job, order, design, 2)
     and are_needed(@shim.plan.pieces, job, order, design, 1)
-    and is_best_buy(@ceramic, order.ceramics, design.ceramic.sheet.value.name, design.ceramic_mm)
+    and is_best_buy(@ceramic, order.ceramics, design.ceramic.material().name, design.ceramic_mm)
     and is_best_buy(@shim, order.shims, design.shim.name, design.shim_mm)
 }
 
@@ -244,7 +244,7 @@ pub fn quote_for(job: Job, order: Order, design: Design) -> Quote? {
     == (is_sold(
       order,
       order.ceramics,
-      design.ceramic.sheet.value.name,
+      design.ceramic.material().name,
       design.ceramic_mm,
       pieces_needed(job, order, design, :ceramic),
     )

@@ -66,7 +66,7 @@ fn summary(assessment: Assessment) -> Text {
   cut = assessment.job.cut
   unicode.format_table(
     [
-      ["Ceramic", "{design.ceramic_mm} mm {design.ceramic.sheet.value.name}, on each face"],
+      ["Ceramic", "{design.ceramic_mm} mm {design.ceramic.material().name}, on each face"],
       ["Shim", "{design.shim_mm} mm {design.shim.name}"],
       ["Strips", "{design.thickness(assessment.job)} mm thick with glue, {cut.width_mm} mm wide"],
       ["Length", "{design.length_mm} mm from clamp to pin, on the shortest"],

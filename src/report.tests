@@ -53,7 +53,7 @@ fn Draw.job(self) -> Job {
       :dot_height => job.reading.min_height_mm = Mm.units((value * 1e3).to_int_clamped(1, 1000))
       :holding_force => job.reading.min_holding_force_mn = value
       :lowered_height => job.pin.rest_height_mm = Mm.units(350 + 100 * row)
-      :ceramic_strain => job.ceramics[1].sheet.value.max_microstrain = value
+      :ceramic_strain => job.ceramics[1].material().max_microstrain = value
       :shim_strain => job.shims[0].max_microstrain = value
       :field => job.ceramics[1].max_field_v_per_mm = value / 2.0
       :volts => job.supply.max_volts = 100

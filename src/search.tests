@@ -1,7 +1,7 @@
 // Compares the search with a model that assesses every design in full, and then applies the rules
 // in NOTES.md one after another.
 import ./helpers { Notch, between, is_close, passing_design, sample_job_varying }
-import ./job { Material }
+import ./material { Material }
 import ./order { SheetEntry }
 import ./quote { quote_for }
 import ./units { Mm }
@@ -10,8 +10,8 @@ import ./units { Mm }
 fn small_job() -> Job {
   var job = sample_job_varying([:ceramic, :shim, :ceramic_modulus, :d31, :volts, :rest])
   job.ceramics = [job.ceramics[1]]
-  job.ceramics[0].sheet.value.thicknesses_mm = [0.3, 0.25]
-  job.ceramics[0].sheet.value.max_microstrain = 650.0
+  job.ceramics[0].material().thicknesses_mm = [0.3, 0.25]
+  job.ceramics[0].material().max_microstrain = 650.0
   job.shims[0].thicknesses_mm = [0.2]
   job.shims[1].thicknesses_mm = [0.3, 0.1]
   job.supply.step_volts = 90
@@ -22,7 +22,7 @@ fn small_job() -> Job {
 fn assess_length(job: Job, length_mm: FreeLength) -> List<Assessment> {
   var assessments = List<Assessment>()
   for ceramic in job.ceramics {
-    for ceramic_mm in ceramic.sheet.value.thicknesses_mm {
+    for ceramic_mm in ceramic.material().thicknesses_mm {
       for shim in job.shims {
         for shim_mm in shim.thicknesses_mm {
           for setting in 1..=job.supply.max_volts / job.supply.step_volts {
@@ -65,7 +65,7 @@ fn misses(assessment: Assessment) -> List<F64> {
     1.0 - assessment.worst(:dot_height).value / readable,
     1.0 - assessment.worst(:holding_force).value / job.reading.min_holding_force_mn,
     assessment.worst(:lowered_height).value / readable,
-    assessment.worst(:ceramic_strain).value / design.ceramic.sheet.value.max_microstrain - 1.0,
+    assessment.worst(:ceramic_strain).value / design.ceramic.material().max_microstrain - 1.0,
     assessment.worst(:shim_strain).value / design.shim.max_microstrain - 1.0,
     assessment.worst(:field).value / design.ceramic.max_field_v_per_mm - 1.0,
     assessment.worst(:volts).value / F64(job.supply.max_volts) - 1.0,
@@ -100,7 +100,7 @@ fn keep_least(edit assessments: List<Assessment>, key: fn(Assessment) -> F64) {
 }
 
 fn describe(design: Design) -> Text {
-  ceramic = "{design.ceramic_mm} {design.ceramic.sheet.value.name}"
+  ceramic = "{design.ceramic_mm} {design.ceramic.material().name}"
   "{ceramic} on {design.shim_mm} {design.shim.name}, {design.length_mm} mm, {design.volts} V"
 }
 
@@ -168,7 +168,7 @@ test "if nothing passes, the search finds the nearest miss" {
 // A job that has only its shims' thickness tolerances, and that most designs pass.
 fn easy_job() -> Job {
   var job = sample_job_varying([:shim])
-  for edit ceramic in job.ceramics { ceramic.sheet.value.max_microstrain = 2000.0 }
+  for edit ceramic in job.ceramics { ceramic.material().max_microstrain = 2000.0 }
   job.finger.press_mn = 5.0
   job.reading.min_holding_force_mn = 5.0
   job.cell.max_height_mm = 20
@@ -178,7 +178,7 @@ fn easy_job() -> Job {
 test "ties go to less ceramic, then fewer volts, then a lower stack" {
   set_time_limit(120s)
   var job = easy_job()
-  job.ceramics[0].sheet.value.thicknesses_mm = [0.25]
+  job.ceramics[0].material().thicknesses_mm = [0.25]
   job.shims = [job.shims[1], job.shims[0]]
   for edit shim in job.shims { shim.thicknesses_mm = [0.1] }
   job.reading.min_holding_force_mn = 20.0
@@ -191,7 +191,7 @@ test "ties go to less ceramic, then fewer volts, then a lower stack" {
     (Mm(0.25), "0.250 PZT-5H on 0.100 brass, 50.000 mm, 150 V"),
   )
 
-  job.ceramics[1].sheet.value.thicknesses_mm = [stronger_mm]
+  job.ceramics[1].material().thicknesses_mm = [stronger_mm]
   expect describe(checked_best(job, :depth, assess_everything(job)).design) == expected
 }
 
@@ -219,7 +219,7 @@ test "a tie between two lengths goes to the one that led first, or else to the s
 fn brittle_job() -> Job {
   var job = easy_job()
   job.ceramics = [job.ceramics[1]]
-  job.ceramics[0].sheet.value.thicknesses_mm = [0.15]
+  job.ceramics[0].material().thicknesses_mm = [0.15]
   loose = Material { ..job.shims[1], thicknesses_mm: [0.3], thickness_tolerance_mm: 0.15 }
   job.shims = [
     Material { ..loose, name: "brittle", max_microstrain: 228.0 },
@@ -259,7 +259,7 @@ fn order_of(ceramics: [SheetEntry], shims: [SheetEntry]) -> Order {
 test "a cheaper design isn't bought if it fails between its tolerance cases" {
   job = brittle_job()
   order = order_of(
-    [listed(job.ceramics[0].sheet.value, 1)],
+    [listed(job.ceramics[0].material(), 1)],
     [listed(job.shims[0], 1), listed(job.shims[1], 2)],
   )
   found = assess_best(job, :cost, order)
@@ -269,7 +269,7 @@ test "a cheaper design isn't bought if it fails between its tolerance cases" {
 test "an order doesn't change which of two equal misses is the nearest" {
   var job = brittle_job()
   job.shims[1] = Material { ..job.shims[0], name: "twin" }
-  order = order_of([listed(job.ceramics[0].sheet.value, 1)], [listed(job.shims[1], 1)])
+  order = order_of([listed(job.ceramics[0].material(), 1)], [listed(job.shims[1], 1)])
   expect best_design(job, Aim { goal: :cost, order }).shim.name == "twin"
   expect assess_best(job, :cost, order).design.shim.name == "brittle"
   expect assess_best(job, :ceramic, none).design.shim.name == "brittle"
@@ -295,7 +295,7 @@ type Limit = press | force | rest | ceramic_strain | shim_strain | field | depth
 fn Draw.job(self) -> Job {
   var job = easy_job()
   for index, pick in @ceramics {
-    job.ceramics[index].sheet.value.thicknesses_mm = [Mm.units(200 + 50 * pick)]
+    job.ceramics[index].material().thicknesses_mm = [Mm.units(200 + 50 * pick)]
   }
 
   for index, pick in @shims {
@@ -312,7 +312,7 @@ fn Draw.job(self) -> Job {
       :press => job.finger.press_mn = between(5.0, 100.0, notch)
       :force => job.reading.min_holding_force_mn = between(5.0, 150.0, notch)
       :rest => job.pin.rest_height_mm = Mm.units(350 + 20 * notch)
-      :ceramic_strain => job.ceramics[1].sheet.value.max_microstrain = between(800.0, 100.0, notch)
+      :ceramic_strain => job.ceramics[1].material().max_microstrain = between(800.0, 100.0, notch)
       :shim_strain => for edit shim in job.shims {
         shim.max_microstrain = between(400.0, 50.0, notch)
       }
@@ -352,7 +352,7 @@ test "with an order, the search agrees with the model on any small job" (
   set_time_limit(120s)
   job = draw.job()
   order = order_of(
-    [offers[0].entry(job.ceramics[0].sheet.value), offers[1].entry(job.ceramics[1].sheet.value)],
+    [offers[0].entry(job.ceramics[0].material()), offers[1].entry(job.ceramics[1].material())],
     [offers[2].entry(job.shims[0]), offers[3].entry(job.shims[1])],
   )
 

@@ -171,7 +171,7 @@ pub spec fn Strip.has_room(self, job: Job, design: Design, travel: Travel) -> Bo
     + job.cell.dot_pitch_mm * @dot.row
     + cut.overhang_mm
     + cut.length_tolerance_mm * 2
-  thickest = (design.ceramic_mm + design.ceramic.sheet.value.thickness_tolerance_mm) * 2
+  thickest = (design.ceramic_mm + design.ceramic.material().thickness_tolerance_mm) * 2
     + (job.glue.thickness_mm + job.glue.thickness_tolerance_mm) * 2
     + design.shim_mm
     + design.shim.thickness_tolerance_mm

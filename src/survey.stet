@@ -37,7 +37,7 @@ spec fn is_sound(job: Job, design: Design, strip: Behavior) -> Bool {
   strip.dot_height >= F64(job.reading.min_height_mm)
     and strip.holding_force >= job.reading.min_holding_force_mn
     and strip.lowered_height <= 0.0
-    and strip.ceramic_strain <= design.ceramic.sheet.value.max_microstrain
+    and strip.ceramic_strain <= design.ceramic.material().max_microstrain
     and strip.shim_strain <= design.shim.max_microstrain
     and strip.field <= design.ceramic.max_field_v_per_mm
     and strip.volts <= F64(job.supply.max_volts)

@@ -1,6 +1,6 @@
 import ./helpers { Workshop, is_close }
-import ./job { Material }
 import ./laminate { Beam, Layer, Load }
+import ./material { Material }
 import ./tolerance { all_cases }
 import ./units { Mm }
 
@@ -22,7 +22,7 @@ fn pieces(material: Material, mm: Mm) -> List<Layer> {
 // Every way to pick the five layers, each by itself. It doesn't go by the table of factors, which
 // could leave a tolerance out or tie two together.
 fn sandwiches(job: Job, design: Design) -> List<List<Layer>> {
-  ceramic = pieces(design.ceramic.sheet.value, design.ceramic_mm)
+  ceramic = pieces(design.ceramic.material(), design.ceramic_mm)
   glue = ends(job.glue.thickness_mm, job.glue.thickness_tolerance_mm)
     .map(thickness => Layer { thickness, modulus: job.glue.modulus_gpa * 1e6 })
   var built: List<List<Layer>> = [[]]

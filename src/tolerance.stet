@@ -94,7 +94,7 @@ fn within_percent(middle: F64, percent: Percent) -> Band {
 }
 
 fn band(job: Job, design: Design, row: Row, factor: Factor) -> Band {
-  ceramic = design.ceramic.sheet.value
+  ceramic = design.ceramic.material()
   match factor {
     :upper_ceramic | :lower_ceramic =>
       plus_or_minus(design.ceramic_mm, ceramic.thickness_tolerance_mm)
