@@ -17,8 +17,8 @@ pub data Choice {
 pub Choice is cli.Cli { ceramic as "--ceramic NAME", shim as "--shim NAME" }
 
 pub fn Choice.design(self, job: Job) -> Design {
-  ceramic = job.ceramic_named(@ceramic)
-  shim = job.shim_named(@shim)
+  ceramic = job.ceramics[job.position_of(:ceramic, @ceramic)]
+  shim = job.shims[job.position_of(:shim, @shim)]
   ceramic.material().check_stocked(@ceramic_mm)
   shim.check_stocked(@shim_mm)
   if @length_mm < job.min_length() {

@@ -1,6 +1,7 @@
 // The choices that make up a design.
 import ./job { Job }
-import ./material { Ceramic, Material }
+import ./material { Ceramic, Kind, Material }
+import ./name { Name }
 import ./units { Length, Mm, Volts }
 
 // A row of two dots. Row 0 has dots 1 and 4, and is the nearest to the clamp.
@@ -19,6 +20,16 @@ pub data Design {
   shim_mm: Length,
   length_mm: FreeLength,  // from the clamp to the pin, on the shortest strips
   volts: Volts,
+}
+
+// The name and thickness of the design's ceramic or shim.
+pub fn Design.stock(self, kind: Kind) -> (read Name, Length) {
+  from self
+
+  match kind {
+    :ceramic => (@ceramic.material().name, @ceramic_mm)
+    :shim => (@shim.name, @shim_mm)
+  }
 }
 
 // The distance from the clamp to a row's pins.

@@ -1,7 +1,7 @@
 // The job file, which gives the stock, its tolerances and the limits that a design has to meet.
 import json { Json }
 import ./input { InvalidInput, parse_strictly }
-import ./material { Ceramic, Material }
+import ./material { Ceramic, Kind, Material }
 import ./name { Name, without_direction_marks }
 import ./units { Allowance, Force, Length, Mm, Offset, Percent, Positive, Volts }
 
@@ -83,20 +83,20 @@ pub fn Job.min_length(self) -> Mm {
   @cut.length_tolerance_mm + @cell.clearance_mm + @pin.radius()
 }
 
-pub fn Job.ceramic_named(self, given: Str) -> read Ceramic {
+pub fn Job.materials(self, kind: Kind) -> List<read Material> {
   from self
 
-  name = without_direction_marks(given)
-  @ceramics.first_where(stocked => Str(stocked.material().name) == name)
-    else fail InvalidInput { message: "the stock has no ceramic named {name}" }
+  match kind {
+    :ceramic => @ceramics.map(ceramic => ceramic.material())
+    :shim => @shims.map(shim => shim)
+  }
 }
 
-pub fn Job.shim_named(self, given: Str) -> read Material {
-  from self
-
+// Where the material with this name is, in the job's list of its kind.
+pub fn Job.position_of(self, kind: Kind, given: Str) -> Size {
   name = without_direction_marks(given)
-  @shims.first_where(stocked => Str(stocked.name) == name)
-    else fail InvalidInput { message: "the stock has no shim named {name}" }
+  @materials(kind).find_where(material => Str(material.name) == name)
+    else fail InvalidInput { message: "the stock has no {kind.name} named {name}" }
 }
 
 pub fn parse_job(text: Str) -> Job { parse_strictly<Job>(text) }

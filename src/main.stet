@@ -6,8 +6,9 @@ import ./assessment { Assessment, assess }
 import ./choice { Choice }
 import ./input { InvalidInput }
 import ./job { Job, parse_job }
+import ./material { Kind }
 import ./order { Order, parse_order }
-import ./quote { Kind, Quote, cheapest_purchase, quote_for }
+import ./quote { Quote, cheapest_purchase, quote_for }
 import ./ranking { Goal }
 import ./report
 import ./search { assess_best }

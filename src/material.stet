@@ -5,6 +5,12 @@ import ./input { InvalidInput }
 import ./name { Name }
 import ./units { Allowance, D31, Length, Percent, Positive }
 
+// What a material is for. A job and an order each have a list for either kind.
+pub table Kind | label: Str | list_name: Str {
+  ceramic      | "Ceramic"  | "ceramics"
+  shim         | "Shim"     | "shims"
+}
+
 pub type Thicknesses = List<Length> where it.size > 0, "can't be empty"
 
 // A material that's stocked in several thicknesses. A shim is just this.

@@ -2,6 +2,7 @@
 import json { Json }
 import ./input { InvalidInput, parse_strictly }
 import ./job { Job }
+import ./material { Kind }
 import ./name { Name }
 import ./units { Length, Mm }
 
@@ -36,17 +37,23 @@ pub data Order {
 
 Order is Json
 
+pub fn Order.entries(self, kind: Kind) -> [SheetEntry] {
+  from self
+
+  match kind {
+    :ceramic => @ceramics
+    :shim => @shims
+  }
+}
+
 pub fn parse_order(text: Str, job: Job) -> Order {
   order = parse_strictly<Order>(text)
-  for index, entry in order.ceramics {
-    job.ceramic_named(Str(entry.name)).material().check_stocked(entry.thickness_mm) catch e {
-      fail InvalidInput { message: "ceramics[{index}]: {e.message}" }
-    }
-  }
-
-  for index, entry in order.shims {
-    job.shim_named(Str(entry.name)).check_stocked(entry.thickness_mm) catch e {
-      fail InvalidInput { message: "shims[{index}]: {e.message}" }
+  for kind in Kind.all {
+    materials = job.materials(kind)
+    for index, entry in order.entries(kind) {
+      materials[job.position_of(kind, Str(entry.name))].check_stocked(entry.thickness_mm) catch e {
+        fail InvalidInput { message: "{kind.list_name}[{index}]: {e.message}" }
+      }
     }
   }
 

@@ -2,32 +2,14 @@
 import ./cutting { Count, Pieces, Plan, can_yield, plan_cuts }
 import ./design { Design }
 import ./job { Job }
+import ./material { Kind }
 import ./name { Name }
 import ./order { Money, Order, SheetEntry }
 import ./units { Length, Mm }
 
-pub table Kind | label: Str | pieces_per_strip: Count {
-  ceramic      | "Ceramic"  | 2
-  shim         | "Shim"     | 1
-}
-
-// The name and thickness of what a design uses.
-pub fn Kind.stock(self, design: Design) -> (read Name, Length) {
-  from design
-
-  match self {
-    :ceramic => (design.ceramic.material().name, design.ceramic_mm)
-    :shim => (design.shim.name, design.shim_mm)
-  }
-}
-
-fn Kind.entries(self, order: Order) -> [SheetEntry] {
-  from order
-
-  match self {
-    :ceramic => order.ceramics
-    :shim => order.shims
-  }
+table pieces_per_strip(kind: Kind) -> Count {
+  :ceramic => 2
+  :shim    => 1
 }
 
 // Of each of the four lengths, with the spares.
@@ -49,7 +31,7 @@ fn pieces_needed(job: Job, order: Order, design: Design, kind: Kind) -> Pieces {
       design.cut_length(job, 3) + slack,
     ],
     width: job.cut.width_mm + job.cut.width_tolerance_mm,
-    count: strips_needed(order) * kind.pieces_per_strip,
+    count: strips_needed(order) * pieces_per_strip(kind),
   }
 }
 
@@ -204,8 +186,8 @@ fn cheapest_of(
 pub fn cheapest_purchase(job: Job, order: Order, design: Design, kind: Kind) -> Purchase? {
   from order
 
-  (name, thickness) = kind.stock(design)
-  cheapest_of(order, kind.entries(order), name, thickness, pieces_needed(job, order, design, kind))
+  (name, thickness) = design.stock(kind)
+  cheapest_of(order, order.entries(kind), name, thickness, pieces_needed(job, order, design, kind))
 }
 
 // The sheets for a whole display.

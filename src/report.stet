@@ -5,7 +5,8 @@ import ./cutting { Run }
 import ./design { Design, Row, row_count }
 import ./job { Job }
 import ./limits { Dimension, Measure }
-import ./quote { Kind, Purchase, Quote, strips_needed }
+import ./material { Kind }
+import ./quote { Purchase, Quote, strips_needed }
 import ./stack { Dot }
 import ./survey { Extreme }
 import ./tolerance { Factor, Specimen, Tolerances, case_count }
@@ -197,7 +198,7 @@ pub fn describe(assessment: Assessment) -> Text {
 }
 
 pub fn stock(design: Design, kind: Kind) -> Text {
-  (name, thickness) = kind.stock(design)
+  (name, thickness) = design.stock(kind)
   "{thickness} mm {name}"
 }
 
