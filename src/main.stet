@@ -53,7 +53,7 @@ fn read_order(file: cli.File, job: Job) -> Order {
 
 // Returns none if there's no order or the design fails. Fails if it passes but can't be cut.
 fn sheets_to_order(assessment: Assessment, order: Order?) -> Quote? {
-  from order
+  from assessment, order
 
   claim if succeeds {
     (result is not none) == (assessment.passes() and order is not none)

@@ -51,12 +51,9 @@ spec fn due(plan: Plan, on_hand: Int) -> Int {
   if plan.sheets <= on_hand { 0 } else { plan.entry.price.units * (plan.sheets - on_hand) }
 }
 
-spec fn is_of(entry: SheetEntry, name: Name, thickness: Length) -> Bool {
-  entry.name == name and entry.thickness_mm == thickness
-}
-
 spec fn is_same_sheet(one: SheetEntry, other: SheetEntry) -> Bool {
-  is_of(one, other.name, other.thickness_mm)
+  one.name == other.name
+    and one.thickness_mm == other.thickness_mm
     and ((one.length_mm == other.length_mm and one.width_mm == other.width_mm)
       or (one.length_mm == other.width_mm and one.width_mm == other.length_mm))
 }
@@ -66,40 +63,54 @@ spec fn owned(entries: [SheetEntry], like: SheetEntry) -> Int {
   entries.sum(entry => if is_same_sheet(entry, like) { entry.on_hand } else { 0 })
 }
 
-// Whether some listed sheet of this stock can yield the pieces.
-spec fn is_sold(
-  order: Order,
-  entries: [SheetEntry],
-  name: Name,
-  thickness: Length,
-  pieces: Pieces,
-) -> Bool {
-  any entry in entries {
-    is_of(entry, name, thickness) and can_yield(order, entry, pieces)
+// One of an order's lists, and the stock that's wanted from it. Only the entries with that name and
+// thickness are on offer.
+data Offers { entries: [SheetEntry], name: read Name, thickness: Length }
+
+fn Offers.new(order: Order, design: Design, kind: Kind) -> Offers {
+  from order, design
+
+  (name, thickness) = design.stock(kind)
+  Offers { entries: order.entries(kind), name, thickness }
+}
+
+fn Offers.wants(self, entry: SheetEntry) -> Bool {
+  entry.thickness_mm == @thickness and entry.name == @name
+}
+
+// The same offers for claims, written out apart from the code above.
+spec fn ceramic_offers(order: Order, design: Design) -> Offers {
+  Offers {
+    entries: order.ceramics,
+    name: design.ceramic.material().name,
+    thickness: design.ceramic_mm,
   }
 }
 
-// Whether a purchase is of a listed sheet of this stock, and counts all of that sheet on hand.
-spec fn is_offered(
-  purchase: Purchase,
-  entries: [SheetEntry],
-  name: Name,
-  thickness: Length,
-) -> Bool {
-  entries.has(purchase.plan.entry)
-    and is_of(purchase.plan.entry, name, thickness)
-    and purchase.on_hand == owned(entries, purchase.plan.entry)
+spec fn shim_offers(order: Order, design: Design) -> Offers {
+  Offers { entries: order.shims, name: design.shim.name, thickness: design.shim_mm }
+}
+
+spec fn Offers.matches(self, entry: SheetEntry) -> Bool {
+  entry.name == @name and entry.thickness_mm == @thickness
+}
+
+// Whether some sheet on offer can yield the pieces.
+spec fn Offers.can_supply(self, order: Order, pieces: Pieces) -> Bool {
+  any entry in @entries { @matches(entry) and can_yield(order, entry, pieces) }
+}
+
+// Whether a purchase is of a sheet on offer, and counts all of that sheet on hand.
+spec fn Offers.has(self, purchase: Purchase) -> Bool {
+  @entries.has(purchase.plan.entry)
+    and @matches(purchase.plan.entry)
+    and purchase.on_hand == owned(@entries, purchase.plan.entry)
 }
 
 // Whether it's also one that no other such sheet would cost less than.
-spec fn is_best_buy(
-  purchase: Purchase,
-  entries: [SheetEntry],
-  name: Name,
-  thickness: Length,
-) -> Bool {
-  is_offered(purchase, entries, name, thickness) and every entry in entries {
-    if is_of(entry, name, thickness) { is_no_dearer(purchase, entry, owned(entries, entry)) }
+spec fn Offers.is_best_buy(self, purchase: Purchase) -> Bool {
+  @has(purchase) and every entry in @entries {
+    if @matches(entry) { is_no_dearer(purchase, entry, owned(@entries, entry)) }
   }
 }
 
@@ -114,21 +125,21 @@ fn sides(entry: SheetEntry) -> (Mm, Mm) {
   (max(entry.length_mm, entry.width_mm), min(entry.length_mm, entry.width_mm))
 }
 
-// How many sheets of this stock are on hand in each size. A size with none is left out.
-fn count_on_hand(entries: [SheetEntry], name: Name, thickness: Length) -> Map<(Mm, Mm), Size> {
+// How many of the sheets on offer are on hand, in each size. A size with none is left out.
+fn Offers.count_on_hand(self) -> Map<(Mm, Mm), Size> {
   claim every like: SheetEntry {
-    if is_of(like, name, thickness) { (result.get(sides(like)) else 0) == owned(entries, like) }
+    if @matches(like) { (result.get(sides(like)) else 0) == owned(@entries, like) }
   }
 
   var counts = Map<(Mm, Mm), Size>()
-  for done, entry in entries {
+  for done, entry in @entries {
     invariant every like: SheetEntry {
-      if is_of(like, name, thickness) {
-        (counts.get(sides(like)) else 0) == owned(entries[..done], like)
+      if @matches(like) {
+        (counts.get(sides(like)) else 0) == owned(@entries[..done], like)
       }
     }
 
-    if entry.on_hand > 0 and entry.thickness_mm == thickness and entry.name == name {
+    if entry.on_hand > 0 and @wants(entry) {
       counts.get_or_insert(sides(entry), 0) += entry.on_hand
     }
   }
@@ -136,44 +147,35 @@ fn count_on_hand(entries: [SheetEntry], name: Name, thickness: Length) -> Map<(M
   counts
 }
 
-// The first of the cheapest, or none if no listed sheet fits.
-fn cheapest_of(
-  order: Order,
-  entries: [SheetEntry],
-  name: Name,
-  thickness: Length,
-  pieces: Pieces,
-) -> Purchase? {
-  from order, entries
+// The first of the cheapest, or none if no sheet on offer fits.
+fn Offers.cheapest(self, order: Order, pieces: Pieces) -> Purchase? {
+  from self, order
 
-  claim (result is not none) == is_sold(order, entries, name, thickness, pieces)
+  claim (result is not none) == @can_supply(order, pieces)
   claim if result is some(best) {
-    best.plan.order == order
-      and best.plan.pieces == pieces
-      and is_best_buy(best, entries, name, thickness)
+    best.plan.order == order and best.plan.pieces == pieces and @is_best_buy(best)
   }
 
   // Only the sheets that the workshop lacks are bought.
   claim if result is some(best) {
-    best.sheets_to_buy() == max(best.plan.sheets - owned(entries, best.plan.entry), 0)
+    best.sheets_to_buy() == max(best.plan.sheets - owned(@entries, best.plan.entry), 0)
   }
 
-  counts = count_on_hand(entries, name, thickness)
+  counts = @count_on_hand()
   var cheapest: Purchase? = none
-  for done, entry in entries {
-    invariant (cheapest is not none) == is_sold(order, entries[..done], name, thickness, pieces)
+  for done, entry in @entries {
+    invariant (cheapest is not none)
+      == Offers { ..self, entries: @entries[..done] }.can_supply(order, pieces)
     invariant if cheapest is some(best) {
       best.plan.order == order
         and best.plan.pieces == pieces
-        and is_offered(best, entries, name, thickness)
-        and every earlier in entries[..done] {
-          if is_of(earlier, name, thickness) {
-            is_no_dearer(best, earlier, owned(entries, earlier))
-          }
+        and @has(best)
+        and every earlier in @entries[..done] {
+          if @matches(earlier) { is_no_dearer(best, earlier, owned(@entries, earlier)) }
         }
     }
 
-    if entry.thickness_mm != thickness or entry.name != name { continue }
+    if not @wants(entry) { continue }
     plan = plan_cuts(order, entry, pieces) else continue
     purchase = Purchase { plan, on_hand: counts.get(sides(entry)) else 0 }
     if cheapest is some(best) and best.cost() <= purchase.cost() { continue }
@@ -184,10 +186,9 @@ fn cheapest_of(
 }
 
 pub fn cheapest_purchase(job: Job, order: Order, design: Design, kind: Kind) -> Purchase? {
-  from order
+  from order, design
 
-  (name, thickness) = design.stock(kind)
-  cheapest_of(order, order.entries(kind), name, thickness, pieces_needed(job, order, design, kind))
+  Offers(order, design, kind).cheapest(order, pieces_needed(job, order, design, kind))
 }
 
 // The sheets for a whole display.
@@ -210,33 +211,21 @@ pub spec fn Quote.is_for(self, job: Job, design: Design) -> Bool {
   @shim.plan.order == order
     and are_needed(@ceramic.plan.pieces, job, order, design, 2)
     and are_needed(@shim.plan.pieces, job, order, design, 1)
-    and is_best_buy(@ceramic, order.ceramics, design.ceramic.material().name, design.ceramic_mm)
-    and is_best_buy(@shim, order.shims, design.shim.name, design.shim_mm)
+    and ceramic_offers(order, design).is_best_buy(@ceramic)
+    and shim_offers(order, design).is_best_buy(@shim)
 }
 
 // Returns none if the design can't be cut.
 pub fn quote_for(job: Job, order: Order, design: Design) -> Quote? {
-  from order
+  from order, design
 
   claim if result is some(quote) {
     quote.ceramic.plan.order == order and quote.is_for(job, design)
   }
 
   claim (result is not none)
-    == (is_sold(
-      order,
-      order.ceramics,
-      design.ceramic.material().name,
-      design.ceramic_mm,
-      pieces_needed(job, order, design, :ceramic),
-    )
-      and is_sold(
-        order,
-        order.shims,
-        design.shim.name,
-        design.shim_mm,
-        pieces_needed(job, order, design, :shim),
-      ))
+    == (ceramic_offers(order, design).can_supply(order, pieces_needed(job, order, design, :ceramic))
+      and shim_offers(order, design).can_supply(order, pieces_needed(job, order, design, :shim)))
 
   Quote {
     ceramic: try cheapest_purchase(job, order, design, :ceramic),
