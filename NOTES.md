@@ -26,8 +26,6 @@
 The strips:
 - One ceramic layer is driven at a time, along its poling. The upper one raises the dot, and the lower
   one drops it.
-- All eight strips are cut from one laminate. They stand in two piles of four on one clamp, each a dot
-  pitch longer than the one above.
 - A strip's two ceramic layers vary apart, in thickness and in modulus, as do its two glue lines.
 - A strip's room to rise counts on the end stop, so strips mustn't be driven without their pins.
 - The stack's height includes a clearance above and below, and its width one before the next cell.
