@@ -170,11 +170,7 @@ fn Leader.challenge_at(edit self, job: Job, aim: Aim, length: FreeLength) {
       every candidate in listed { is_no_better(job, candidate.at(earlier), aim, @rank) }
     }
 
-    for done, candidate in listed {
-      invariant every earlier in listed[..done] { is_no_better(job, earlier.at(volts), aim, @rank) }
-
-      @challenge(job, aim, candidate.at(volts), candidate.price)
-    }
+    for candidate in listed { @challenge(job, aim, candidate.at(volts), candidate.price) }
   }
 
   prove every volts: Volts {
@@ -200,8 +196,6 @@ fn best_from(job: Job, aim: Aim, first: Design) -> Design {
   var leader = Leader(job, aim, first)
   all_lengths = scattered_lengths(job)
   for done, length in all_lengths {
-    invariant leader.is_sound(job, aim)
-    invariant if is_allowed(job, first) { is_allowed(job, leader.design) }
     invariant every design: Design {
       if is_allowed(job, design) and all_lengths[..done].has(design.length_mm) {
         is_no_better(job, design, aim, leader.rank)
